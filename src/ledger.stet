@@ -1,0 +1,126 @@
+// Files each check's event in the window where the check started. It uses no ports, so its rules
+// can be proved.
+
+// Every outcome but `good` is a bad event.
+pub type Outcome = good | failed | timed_out | abandoned
+
+// The checks of one group that started in one window. Each is in exactly one of these counts.
+pub data Tally {
+  running: u32 = 0,
+  good: u32 = 0,
+  failed: u32 = 0,
+  timed_out: u32 = 0,
+  abandoned: u32 = 0,
+}
+
+pub fn Tally.bad(self) -> Int { Int(@failed) + @timed_out + @abandoned }
+
+// One group's tallies, by the start of their window.
+pub type Windows = Map<Moment, Tally>
+
+pub type WindowLength = Duration where it > 0s
+
+// A check that's counted as running. It can't be copied or dropped, so it ends exactly once.
+pub unique type Attempt { pub readonly group: Text, pub readonly started: Moment } must finish
+
+pub type Ledger { pub readonly length: WindowLength, groups: Map<Text, Windows> = Map() }
+
+pub fn Ledger.new(length: WindowLength) -> Ledger { Ledger { length } }
+
+// Returns the start of the window that a moment is in.
+pub fn Ledger.window_of(self, moment: Moment) -> Moment {
+  claim result <= moment and moment - result < @length
+
+  moment.round_down(@length)
+}
+
+pub fn Ledger.tally(self, group: Str, window: Moment) -> Tally {
+  windows = @groups.get(group) else return Tally {}
+  windows.get(window) else Tally {}
+}
+
+// Whether two ledgers agree on everything but one group's tally in one window.
+spec fn differ_only_at(a: Ledger, b: Ledger, group: Str, window: Moment) -> Bool {
+  a.length == b.length and every name: Text, start: Moment {
+    (name == group and start == window) or a.tally(name, start) == b.tally(name, start)
+  }
+}
+
+fn Ledger.set(edit self, group: Str, window: Moment, tally: Tally) {
+  claim @tally(group, window) == tally and differ_only_at(self, old self, group, window)
+
+  edit windows = @groups.get_or_insert(group, Map())
+  windows[window] = tally
+}
+
+// Counts a check as running.
+pub fn Ledger.begin(edit self, group: Str, started: Moment) -> Attempt {
+  spec window = (old self).window_of(started)
+  spec before = (old self).tally(group, window)
+  claim result.group == group and result.started == started
+  claim @tally(group, window) == Tally { ..before, running: before.running + 1 }
+  claim differ_only_at(self, old self, group, window)
+
+  start = @window_of(started)
+  var tally = @tally(group, start)
+  tally.running += 1
+  @set(group, start, tally)
+  Attempt { group, started }
+}
+
+// Turns a running check into one event. It isn't told the time, so the end can't choose the window.
+pub fn Ledger.finish(edit self, take attempt: Attempt, outcome: Outcome) {
+  spec name = old attempt.group
+  spec window = (old self).window_of(old attempt.started)
+  spec before = (old self).tally(name, window)
+  claim @tally(name, window) == Tally {
+    running: before.running - 1,
+    good: before.good + u32(outcome is :good),
+    failed: before.failed + u32(outcome is :failed),
+    timed_out: before.timed_out + u32(outcome is :timed_out),
+    abandoned: before.abandoned + u32(outcome is :abandoned),
+  }
+
+  claim @tally(name, window).bad() == before.bad() + Int(outcome is not :good)
+  claim differ_only_at(self, old self, name, window)
+
+  Attempt { group, started } = take attempt
+  start = @window_of(started)
+  var tally = @tally(group, start)
+  tally.running -= 1
+  match outcome {
+    :good => tally.good += 1
+    :failed => tally.failed += 1
+    :timed_out => tally.timed_out += 1
+    :abandoned => tally.abandoned += 1
+  }
+
+  @set(group, start, tally)
+}
+
+// Two checks leave the same windows whichever of them ends first.
+pub fn exits_commute(
+  ledger: Ledger,
+  first: (Text, Moment, Outcome),
+  second: (Text, Moment, Outcome),
+) -> ProofOnly<Bool> {
+  claim result
+
+  var forward = copy ledger, backward = copy ledger
+  a = forward.begin(first.0, first.1)
+  b = forward.begin(second.0, second.1)
+  forward.finish(take a, first.2)
+  forward.finish(take b, second.2)
+
+  c = backward.begin(first.0, first.1)
+  d = backward.begin(second.0, second.1)
+  backward.finish(take d, second.2)
+  backward.finish(take c, first.2)
+
+  proof_only(
+    every group: Text,
+    window: Moment {
+      forward.tally(group, window) == backward.tally(group, window)
+    },
+  )
+}

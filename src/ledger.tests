@@ -1,0 +1,54 @@
+import random
+
+fn at(seconds: Int) -> Moment { Moment.from_seconds(seconds) }
+
+test "a window has its first moment, and not the next one's" {
+  ledger = Ledger.new(1m)
+  expect ledger.window_of(at(60)) == at(60) and ledger.window_of(at(120) - 1us) == at(60)
+  expect ledger.window_of(at(-1)) == at(-60)
+}
+
+test "a timeout is one bad event where the check started, though a later window has begun" {
+  var ledger = Ledger.new(1m)
+  hung = ledger.begin("login", at(59))
+  quick = ledger.begin("login", at(60))
+  ledger.finish(take quick, :good)
+  ledger.finish(take hung, :timed_out)
+  expect ledger.tally("login", at(0)) == Tally { timed_out: 1 }
+  expect ledger.tally("login", at(60)) == Tally { good: 1 }
+}
+
+table Team {
+  login
+  search
+}
+
+data Run { team: Team, second: u8, outcome: Outcome }
+
+test "however the exits interleave, a window has just the checks that started in it" (
+  runs: List<Run>,
+  seed: u64,
+) {
+  var ledger = Ledger.new(100s), running = List<(Attempt, Outcome)>(), rng = random.new(seed)
+  for run in runs {
+    running.push((ledger.begin(run.team.name, at(run.second)), run.outcome))
+    while not running.is_empty() and rng.below(3) == 0 {
+      (attempt, outcome) = running.swap_remove(rng.below(running.size))
+      ledger.finish(take attempt, outcome)
+    }
+  }
+
+  for (attempt, outcome) in take running { ledger.finish(take attempt, outcome) }
+
+  for team in Team.all {
+    for start in [0, 100, 200] {
+      here = runs.filter(run => run.team == team and start <= run.second < start + 100)
+      expect ledger.tally(team.name, at(start)) == Tally {
+        good: u32(here.count(run => run.outcome is :good)),
+        failed: u32(here.count(run => run.outcome is :failed)),
+        timed_out: u32(here.count(run => run.outcome is :timed_out)),
+        abandoned: u32(here.count(run => run.outcome is :abandoned)),
+      }
+    }
+  }
+}
