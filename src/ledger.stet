@@ -98,6 +98,48 @@ pub fn Ledger.finish(edit self, take attempt: Attempt, outcome: Outcome) {
   @set(group, start, tally)
 }
 
+// One group's checks over several windows.
+pub data Totals { good: Size = 0, bad: Size = 0, running: Size = 0 }
+
+// Whether any part of a window is in the `span` that ends at `now`.
+pub fn Ledger.is_recent(self, window: Moment, span: Duration, now: Moment) -> Bool {
+  window <= now and now - window < span + @length
+}
+
+// Adding up whole windows never leaves out a check that started in the span, and never reaches back
+// further than one more window.
+pub proof fn span_is_covered(ledger: Ledger, started: Moment, span: Duration, now: Moment) {
+  require Moment.epoch() <= started <= now and span >= 0s
+
+  claim if now - started <= span { ledger.is_recent(ledger.window_of(started), span, now) }
+  claim if ledger.is_recent(ledger.window_of(started), span, now) {
+    now - started < span + ledger.length
+  }
+}
+
+// Adds up a group's checks in the windows that the `span` before `now` touches.
+pub fn Ledger.totals(self, group: Str, span: Duration, now: Moment) -> Totals {
+  claim if @groups.get(group) is some(windows) {
+    result.good == windows.entry_list()
+        .sum(e => if @is_recent(e.key, span, now) { Int(e.value.good) } else { 0 })
+      and result.bad == windows.entry_list()
+        .sum(e => if @is_recent(e.key, span, now) { e.value.bad() } else { 0 })
+  } else {
+    result == Totals {}
+  }
+
+  var totals = Totals {}
+  tallies = @groups.get(group) else return totals
+  for window, tally in tallies {
+    if not @is_recent(window, span, now) { continue }
+    totals.good += tally.good
+    totals.bad += tally.bad()
+    totals.running += tally.running
+  }
+
+  totals
+}
+
 // Two checks leave the same windows whichever of them ends first.
 pub fn exits_commute(
   ledger: Ledger,

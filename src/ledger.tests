@@ -52,3 +52,19 @@ test "however the exits interleave, a window has just the checks that started in
     }
   }
 }
+
+test "totals have the group's windows that the span touches, and none from the future" {
+  var ledger = Ledger.new(1m)
+  for second in [0, 60, 120, 180] {
+    ledger.finish(ledger.begin("login", at(second)), :failed)
+    ledger.finish(ledger.begin("search", at(second)), :good)
+  }
+
+  running = ledger.begin("login", at(170))
+  expect ledger.totals("login", 1m, at(179)) == Totals { bad: 2, running: 1 }
+  expect ledger.totals("login", 2m, at(179)) == Totals { bad: 3, running: 1 }
+  expect ledger.totals("search", 1m, at(180)) == Totals { good: 2 }
+  expect ledger.totals("search", forever, at(180)) == Totals { good: 4 }
+  expect ledger.totals("other", 1h, at(180)) == Totals {}
+  ledger.finish(take running, :good)
+}
