@@ -1,0 +1,51 @@
+// The operator's file of groups and checks.
+import json { Json }
+import time
+import ./budget { Objective }
+
+// A length of time as the operator writes it, such as "90s" or "30d".
+pub data Span { duration: Duration } where duration > 0s
+
+pub Span is Shown {
+  fn text(self) -> Text { time.format_duration(@duration) }
+}
+
+pub Span is FromText {
+  misfit = "must be a time above zero, such as 10s, 5m or 30d"
+
+  fn read(text: Str) -> Span? {
+    duration = try time.parse_duration(text)
+    if duration > 0s { Span { duration } } else { none }
+  }
+}
+
+// A program and its arguments.
+pub type Words = List<Text> where not it.is_empty(), "must name a program"
+
+pub data Check { command: Words, interval: Span, timeout: Span }
+
+pub data Group {
+  objective: Objective,
+  period: Span = Span { duration: 720h },
+  burn_period: Span = Span { duration: 1h },
+  checks: Map<Text, Check>,
+} where not checks.is_empty(), "must have a check"
+
+pub data Plan { window: Span = Span { duration: 5m }, groups: Map<Text, Group> }
+  where not groups.is_empty(), "must have a group"
+
+pub Plan is Json
+
+// It's strict, since a misspelled field would quietly change a budget, and a repeated name would
+// drop a check.
+pub fn parse(text: [u8]) -> Plan { json.decode_strict<Plan>(text) }
+
+// How far back any group's figures reach.
+pub fn Plan.longest_period(self) -> Duration {
+  var longest = 0s
+  for _, group in @groups {
+    longest = max(longest, max(group.period.duration, group.burn_period.duration))
+  }
+
+  longest
+}

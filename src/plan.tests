@@ -1,0 +1,47 @@
+const example = """
+  \{"groups": \{"login": \{"objective": 99.9, "checks": \{
+    "home": \{"command": ["curl", "-f", "x"], "interval": "1m", "timeout": "10s"}
+  }}}}
+  """
+
+fn problem(text: Str) -> Text {
+  _ = parse(text) catch e { return "{e}" }
+  "none"
+}
+
+fn problem_after(from: Str, to: Str) -> Text { problem(example.replace(from, to)) }
+
+test "a plan is read, with its defaults" {
+  plan = parse(example)
+  login = plan.groups["login"]
+  expect plan.window.duration == 5m and login.objective == 99.9
+  expect login.period.duration == 720h and login.burn_period.duration == 1h
+  expect login.checks["home"] == Check {
+    command: ["curl", "-f", "x"],
+    interval: Span { duration: 1m },
+    timeout: Span { duration: 10s },
+  }
+}
+
+test "the longest period may be a burn period" {
+  expect parse(example).longest_period() == 720h
+  expect parse(example.replace("99.9,", `99.9, "period": "1m",`)).longest_period() == 1h
+}
+
+test "a mistake is reported with its place" {
+  expect problem_after("99.9", "100.1") == `"groups.*.objective": must be 0 to 100`
+  expect problem_after("99.9", "99.99999").ends_with("at most 4 digits after the point")
+  expect problem_after("10s", "0s")
+    == `"groups.*.checks.*.timeout, line 2": must be a time above zero, such as 10s, 5m or 30d`
+  expect problem_after("1m", "often").contains("interval, line 2")
+  expect problem_after(`"curl", "-f", "x"`, "").ends_with("must name a program")
+  expect problem_after("99.9,", `99.9, "peroid": "7d",`).ends_with("Did you mean period?")
+  expect problem(`{"groups": {}}`) == "must have a group"
+  expect problem(`{"groups": {"a": {"objective": 99, "checks": {}}}}`)
+    .ends_with("must have a check")
+}
+
+test "a check's name can't be repeated in its group" {
+  twice = `"home": {"command": ["true"], "interval": "1m", "timeout": "1s"}, "home"`
+  expect problem_after(`"home"`, twice).ends_with("appears twice")
+}
