@@ -1,5 +1,6 @@
 // Files each check's event in the window where the check started. It uses no ports, so its rules
 // can be proved.
+import json { Json }
 
 // Every outcome but `good` is a bad event.
 pub type Outcome = good | failed | timed_out | abandoned
@@ -13,7 +14,17 @@ pub data Tally {
   abandoned: u32 = 0,
 }
 
+pub Tally is Json
+
 pub fn Tally.bad(self) -> Int { Int(@failed) + @timed_out + @abandoned }
+
+// Makes one bad event of each check that a dead runner left running.
+pub fn Tally.abandon_running(edit self) {
+  claim @running == 0 and @good == old @good and @bad() == old @bad() + old @running
+
+  @abandoned += @running
+  @running = 0
+}
 
 // One group's tallies, by the start of their window.
 pub type Windows = Map<Moment, Tally>
@@ -46,7 +57,8 @@ spec fn differ_only_at(a: Ledger, b: Ledger, group: Str, window: Moment) -> Bool
   }
 }
 
-fn Ledger.set(edit self, group: Str, window: Moment, tally: Tally) {
+// Replaces a tally, as with one that was saved.
+pub fn Ledger.set(edit self, group: Str, window: Moment, tally: Tally) {
   claim @tally(group, window) == tally and differ_only_at(self, old self, group, window)
 
   edit windows = @groups.get_or_insert(group, Map())
@@ -96,6 +108,22 @@ pub fn Ledger.finish(edit self, take attempt: Attempt, outcome: Outcome) {
   }
 
   @set(group, start, tally)
+}
+
+// Returns the tally of each group that has one in this window.
+pub fn Ledger.tallies_in(self, window: Moment) -> Map<Text, Tally> {
+  var tallies = Map<Text, Tally>()
+  for group, windows in @groups {
+    if windows.get(window) is some(tally) { tallies[group] = tally }
+  }
+
+  tallies
+}
+
+// Returns the windows in which a group has a tally, oldest first.
+pub fn Ledger.windows(self, group: Str) -> List<Moment> {
+  windows = @groups.get(group) else return []
+  windows.keys().sorted()
 }
 
 // One group's checks over several windows.

@@ -1,0 +1,136 @@
+// Keeps the ledger in a folder, with one file for each window. A check's start and its end change
+// the same file, which is replaced whole. So after a crash, each check is either running or one
+// event.
+import io
+import json { Json }
+import logging
+import time
+import ./ledger { Attempt, Ledger, Outcome, Tally, WindowLength }
+
+data SavedWindow { length: time.Seconds, groups: Map<Text, Tally> }
+
+SavedWindow is Json { is_saved = true }
+
+pub type Problem = in_use | damaged(file: Text, reason: json.Error) | other_length(Duration)
+
+pub Problem is Shown {
+  fn text(self) -> LogLine {
+    match self {
+      :in_use => "another runner is using the data folder"
+      :damaged(file, reason) => "the window {file} is damaged: {reason}"
+      :other_length(length) => "the data folder has windows of {length}, unlike the plan"
+    }
+  }
+}
+
+fn file_name(window: Moment) -> Text { "{time.Timestamp.of(window)}.json" }
+
+// Returns the windows that have a file, and ignores any other name.
+fn list_windows(folder: Path) -> List<Moment> {
+  io.list_names(folder).filter_map(name => {
+    window = try time.parse(try name.strip_suffix(".json"))
+    if file_name(window) == name { window } else { none }
+  })
+}
+
+fn read_window(folder: Path, window: Moment, length: WindowLength) -> Map<Text, Tally> {
+  file = file_name(window)
+  contents = io.read("{folder}/{file}")
+  saved = json.decode_strict<SavedWindow>(contents) catch e { fail Problem.damaged(file, e) }
+  if saved.length != length { fail Problem.other_length(saved.length) }
+  saved.groups
+}
+
+// Reads the windows from `from` on, and changes no file. Unless a runner is alive, the checks that
+// are marked as running will never end, so they're read as the next runner will record them.
+pub fn read_ledger(folder: Path, length: WindowLength, from: Moment) -> Ledger {
+  lock: io.Lock? = io.lock("{folder}/", 0s, shared: true) catch io.Error { reason: :busy, .. } {
+    none
+  }
+
+  var ledger = Ledger.new(length)
+  for window in list_windows(folder) {
+    if window < from { continue }
+    var tallies = read_window(folder, window, length)
+    for group, edit tally in tallies {
+      if lock is not none { tally.abandon_running() }
+      ledger.set(group, window, tally)
+    }
+  }
+
+  ledger
+}
+
+// The folder as its one runner has it. `ledger` has every window from `loaded_from` on.
+pub type Store {
+  pub readonly ledger: Ledger,
+  folder: Path,
+  locks: (io.Lock, io.Lock),
+  loaded_from: Moment? = none,
+  unsaved: Set<Moment> = Set(),
+}
+
+pub fn Store.open(folder: Path, length: WindowLength) -> Store {
+  io.make_folders(folder)
+
+  // The first lock turns another runner away. The second tells reports that a runner is alive, and
+  // waits for any report that has already found that none is.
+  alone = io.lock("{folder}/runner.lock", 0s) catch io.Error { reason: :busy, .. } {
+    fail Problem.in_use
+  }
+
+  alive = io.lock("{folder}/")
+  Store { ledger: Ledger.new(length), folder, locks: (alone, alive) }
+}
+
+// Reads the windows from `from` on that aren't in memory yet.
+pub fn Store.load_from(edit self, from: Moment) {
+  if @loaded_from is some(loaded) and loaded <= from { return }
+  for window in list_windows(@folder) {
+    if window < from or (@loaded_from is some(loaded) and loaded <= window) { continue }
+    @load(window)
+  }
+
+  @loaded_from = from
+}
+
+// This runner's own running checks are all in memory, so any in the file are a dead runner's.
+fn Store.load(edit self, window: Moment) {
+  var tallies = read_window(@folder, window, @ledger.length)
+  for group, edit tally in tallies {
+    if tally.running > 0 {
+      logging.log(
+        :warn,
+        "checks abandoned by an earlier run",
+        [("group", "{group}"), ("window", "{window}")],
+        [("count", Int(tally.running))],
+      )
+      tally.abandon_running()
+      @unsaved.add(window)
+    }
+
+    @ledger.set(group, window, tally)
+  }
+}
+
+pub fn Store.begin(edit self, group: Str, started: Moment) -> Attempt {
+  // Saving a window that wasn't loaded would erase what its file has.
+  require @loaded_from is some(loaded) and loaded <= @ledger.window_of(started)
+
+  @unsaved.add(@ledger.window_of(started))
+  @ledger.begin(group, started)
+}
+
+pub fn Store.finish(edit self, take attempt: Attempt, outcome: Outcome) {
+  @unsaved.add(@ledger.window_of(attempt.started))
+  @ledger.finish(take attempt, outcome)
+}
+
+// Makes every change durable. After a failure, the next call tries the rest again.
+pub fn Store.save(edit self) {
+  for window in @unsaved.keys() {
+    saved = SavedWindow { length: @ledger.length, groups: @ledger.tallies_in(window) }
+    io.save("{@folder}/{file_name(window)}", json.encode(saved) + "\n")
+    @unsaved.swap_remove(window)
+  }
+}

@@ -1,0 +1,69 @@
+import clock { FakeRandom }
+import system { Disks, FakeDisk, FakeLog }
+
+with Fs, Disk, Disks, FileInfo, FileControl = FakeDisk.new(),
+  Random = FakeRandom.new(),
+  Log = FakeLog.new()
+
+fn at(seconds: Int) -> Moment { Moment.from_seconds(seconds) }
+
+fn open_store() -> Store {
+  var store = Store.open("data", 1m)
+  store.load_from(at(0))
+  store
+}
+
+fn Store.record(edit self, second: Int, outcome: Outcome) {
+  @finish(@begin("login", at(second)), outcome)
+}
+
+fn saved_tally(second: Int) -> Tally { read_ledger("data", 1m, at(0)).tally("login", at(second)) }
+
+const left_running = `{"length":60,"groups":{"login":{"running":2,"good":1}}}`
+
+test "each window is saved in its own file, and the next run adds to it" {
+  for _ in 0..2 {
+    var store = open_store()
+    store.record(59, :good)
+    store.record(60, :timed_out)
+    store.save()
+  }
+
+  expect io.list_names("data")
+    == ["1970-01-01T00:00:00Z.json", "1970-01-01T00:01:00Z.json", "runner.lock"]
+  expect saved_tally(0) == Tally { good: 2 } and saved_tally(60) == Tally { timed_out: 2 }
+}
+
+test "checks that a dead runner left are abandoned, just once" {
+  Fs.files["data/1970-01-01T00:00:00Z.json"] = copy left_running.bytes
+  for _ in 0..3 {
+    expect saved_tally(0) == Tally { good: 1, abandoned: 2 }
+    var store = open_store()
+    store.save()
+  }
+
+  expect Log.lines.size == 1
+}
+
+test "a live runner's checks are read as running, and a second runner is turned away" {
+  var store = open_store()
+  Fs.files["data/1970-01-01T00:00:00Z.json"] = copy left_running.bytes
+  expect saved_tally(0) == Tally { good: 1, running: 2 }
+  expect open_store() fails Problem.in_use
+  store.save()
+}
+
+test "a damaged window is refused, and so is one of another length" {
+  Fs.files["data/1970-01-01T00:00:00Z.json"] = copy left_running.bytes
+  expect read_ledger("data", 5m, at(0)) fails Problem.other_length(1m)
+  Fs.files["data/1970-01-01T00:00:00Z.json"].truncate(20)
+  expect open_store() fails Problem.damaged(_, _)
+}
+
+test "older windows and other files aren't read" {
+  for name in ["1970-01-01T00:00:00Z.json", "1970-01-01T01:01:00+01:00.json", "plan.json"] {
+    Fs.files["data/{name}"] = []
+  }
+
+  expect read_ledger("data", 1m, at(60)).windows("login").is_empty()
+}
