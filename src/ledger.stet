@@ -134,6 +134,9 @@ pub fn Ledger.is_recent(self, window: Moment, span: Duration, now: Moment) -> Bo
   window <= now and now - window < span + @length
 }
 
+// No earlier window is in the `span` that ends at `now`.
+pub fn horizon(length: WindowLength, span: Duration, now: Moment) -> Moment { now - span - length }
+
 // Adding up whole windows never leaves out a check that started in the span, and never reaches back
 // further than one more window.
 pub proof fn span_is_covered(ledger: Ledger, started: Moment, span: Duration, now: Moment) {

@@ -1,0 +1,80 @@
+// What the operator is told about each group.
+import time
+import unicode
+import ./budget { Budget, Burn }
+import ./ledger { Ledger, Totals }
+import ./plan { Group, Plan }
+
+pub data Standing { period: Totals, budget: Budget, burn: Burn }
+
+pub fn Standing.of(ledger: Ledger, name: Str, group: Group, now: Moment) -> Standing {
+  claim result.period == ledger.totals(name, group.period.duration, now)
+  claim result.budget == Budget.of(group.objective, result.period)
+  claim result.budget.remaining == result.budget.allowance - result.period.bad
+
+  period = ledger.totals(name, group.period.duration, now)
+  recent = ledger.totals(name, group.burn_period.duration, now)
+  Standing {
+    period,
+    budget: Budget.of(group.objective, period),
+    burn: Burn.of(group.objective, recent),
+  }
+}
+
+// The first `labels` columns are aligned left, and the figures after them right.
+fn format(rows: [List<Text>], labels: Size) -> Text {
+  alignments = List.filled_by(rows[0].size, column => if column < labels {
+    unicode.Align.left
+  } else {
+    :right
+  })
+
+  unicode.format_table(rows, alignments)
+}
+
+// A table with a row for each group.
+pub fn budgets(plan: Plan, ledger: Ledger, now: Moment) -> Text {
+  var rows: List<List<Text>> = [
+    ["group", "objective", "good", "bad", "running", "allowance", "remaining", "burn"],
+  ]
+  for name, group in plan.groups {
+    Standing { period, budget, burn } = Standing.of(ledger, name, group, now)
+    objective = "{group.objective.text().without_trailing_zeros()}%"
+    rows.push([
+      name,
+      objective,
+      "{period.good}",
+      "{period.bad}",
+      "{period.running}",
+      "{budget.allowance}",
+      "{budget.remaining}",
+      "{burn}",
+    ])
+  }
+
+  format(rows, 1)
+}
+
+// A table with a row for each window of each group's period in which it started a check.
+pub fn windows(plan: Plan, ledger: Ledger, now: Moment) -> Text {
+  var rows: List<List<Text>> = [
+    ["group", "window", "good", "failed", "timed-out", "abandoned", "running"],
+  ]
+  for name, group in plan.groups {
+    for window in ledger.windows(name) {
+      if not ledger.is_recent(window, group.period.duration, now) { continue }
+      tally = ledger.tally(name, window)
+      rows.push([
+        name,
+        "{time.Timestamp.of(window)}",
+        "{tally.good}",
+        "{tally.failed}",
+        "{tally.timed_out}",
+        "{tally.abandoned}",
+        "{tally.running}",
+      ])
+    }
+  }
+
+  format(rows, 2)
+}
