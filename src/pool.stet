@@ -1,0 +1,113 @@
+// The checks that are running: their processes, and the attempts that their exits will finish.
+import children { Children }
+import exec
+import tasks
+import ./ledger { Attempt, Outcome }
+import ./plan { Check }
+
+// A check that has been counted as running, and is ready to start.
+pub data Launch { attempt: Attempt, name: Text, check: Check }
+
+pub data Ended { attempt: Attempt, name: Text, result: exec.RunResult }
+
+// Only the exit matters, so a check that writes nothing counts like any other.
+pub fn outcome_of(status: exec.ExitStatus) -> Outcome {
+  claim (result is :good) == (status is :exited(0))
+  claim (result is :timed_out) == (status is :timed_out)
+
+  match status {
+    :exited(0) => :good
+    :timed_out => :timed_out
+    :canceled => :abandoned
+    :exited(_) | :killed(_) | :not_runnable | :failed(_) | :needs_terminal | :too_large => :failed
+  }
+}
+
+// A check's timeout begins once its whole batch has started, so batches are small.
+const batch_size = 16
+
+// A check is killed without a grace period. The end of its errors is kept for the log.
+const stop_options = exec.StopOptions { grace: 0s, error_bytes: 300 }
+
+type Processes { children: Children<Int>, exits: Deque<(Int, exec.RunResult)> }
+
+// Waits until a process does something, and enforces the timeouts meanwhile.
+fn Processes.poll(edit self) {
+  @children.wait()
+  while @children.next() is some(event) {
+    if event is :exited(key, result) { @exits.push_back((key, result)) }
+  }
+}
+
+// A check can overlap its own earlier run, so each run has a new key.
+pub type Pool { processes: Processes, running: Map<Int, Launch>, next_key: Int }
+
+pub fn Pool.new() -> Pool {
+  Pool {
+    processes: Processes { children: Children<Int>.new(0), exits: Deque() },
+    running: Map(),
+    next_key: 0,
+  }
+}
+
+pub fn Pool.size(self) -> Size { @running.size }
+
+// Runs slow work while the checks are watched. Otherwise one could overrun its timeout during that
+// work, exit with 0, and be taken for good.
+pub fn Pool.watch_during<R, E>(edit self, work: fn() -> R fails E) -> R fails E {
+  tasks.cancel_when_with(edit @processes, work, (edit processes) => {
+    while tasks.yield_now() { processes.poll() }
+  })
+}
+
+// In a tree, whatever a check starts is killed with it, even if the runner itself is killed.
+fn spawn(command: [Text]) -> exec.StartResult {
+  exec.start(exec.any_program(command[0], command[1..]), exec.Start {
+    error: :pipe,
+    group: :tree(0s),
+  })
+}
+
+// Starts all of the checks. One that can't be started ends at once, with the reason as its status.
+pub fn Pool.start(edit self, take round: List<Launch>) {
+  checks = round.map(launch => launch.check)
+  var key = @next_key
+  for launch in take round {
+    if @running.put(@next_key, take launch) is not none { panic("each key is new") }
+    @next_key += 1
+  }
+
+  for batch in checks.chunks(batch_size) {
+    results = @watch_during(() => tasks.map(batch, check => spawn(check.command)))
+    for i, started in take results {
+      if not @processes.children.add(key, started, batch[i].timeout.duration, stop_options) {
+        panic("each key is new")
+      }
+
+      key += 1
+    }
+  }
+}
+
+// Waits until `next_ended` has something to return, or the task is canceled.
+pub fn Pool.wait_for_exit(edit self) {
+  while @processes.exits.is_empty() and tasks.yield_now() { @processes.poll() }
+}
+
+pub fn Pool.next_ended(edit self) -> Ended? {
+  (key, result) = try @processes.exits.pop_front()
+  Launch { attempt, name, .. } = @running.swap_remove(key) else panic("a process exits once")
+  Ended { attempt, name, result }
+}
+
+// Kills the checks that are still running. Each then ends as abandoned.
+pub fn Pool.abandon_all(edit self) {
+  for key in @running.keys() { @processes.children.stop(key) }
+}
+
+pub fn Pool.close(take self) {
+  require @running.is_empty()
+
+  Pool { running, .. } = take self
+  for _, _launch in take running { panic("no check is running") }
+}

@@ -1,0 +1,75 @@
+import exec { FakeExec, FakeStreams, Script, Scripts }
+import ./ledger { Ledger }
+import ./plan { Span }
+
+fn programs() -> FakeExec {
+  var fake = FakeExec.new()
+  fake.register("silent", Script {})
+  fake.register("broken", Script { code: 7, steps: [:sleep(1s), :stderr("no route")] })
+  fake.register("late", Script { steps: [:sleep(6s)], ignores_signals: true })
+  fake
+}
+
+with Exec, Scripts = programs(), Net = FakeStreams.new()
+
+// Starts the programs with a timeout of 5 s, and returns how each ended, in the order that they
+// did.
+fn run_round(names: [Text], meanwhile: fn(edit Pool)) -> List<(Text, Outcome)> {
+  var ledger = Ledger.new(1m)
+  var pool = Pool.new()
+  var round = List<Launch>()
+  var outcomes = List<(Text, Outcome)>()
+  for name in names {
+    check = Check {
+      command: [name],
+      interval: Span { duration: 1m },
+      timeout: Span { duration: 5s },
+    }
+
+    round.push(Launch { attempt: ledger.begin("site", Moment.epoch()), name, check })
+  }
+
+  pool.start(take round)
+  meanwhile(edit pool)
+  while pool.size() > 0 {
+    pool.wait_for_exit()
+    while pool.next_ended() is some(ended) {
+      Ended { attempt, name, result } = take ended
+      outcomes.push((name, outcome_of(result.status)))
+      ledger.finish(take attempt, outcome_of(result.status))
+    }
+  }
+
+  pool.close()
+  outcomes
+}
+
+test "each check ends once, and one that hangs holds up no other" {
+  expect run_round(["late", "broken", "silent"], _ => {})
+    == [("silent", :good), ("broken", :failed), ("late", :timed_out)]
+  expect Exec.signals == [:kill]
+}
+
+test "a program that's missing is a failure" {
+  expect run_round(["missing"], _ => {}) == [("missing", :failed)]
+}
+
+test "a round of several batches runs all at once" {
+  began = Clock.monotonic()
+  expect run_round(List.filled(50, "late"), _ => {}) == List.filled(50, ("late", :timed_out))
+  expect 5s <= Clock.monotonic() - began < 6s
+}
+
+test "timeouts hold while the runner is busy" {
+  expect run_round(["late", "silent"], pool => { _ = pool.watch_during(() => tasks.sleep(1m)) })
+    == [("silent", :good), ("late", :timed_out)]
+}
+
+test "abandoning the checks leaves alone one that has already exited" {
+  outcomes = run_round(["late", "silent"], pool => {
+    pool.wait_for_exit()
+    pool.abandon_all()
+  })
+
+  expect outcomes == [("silent", :good), ("late", :abandoned)]
+}
