@@ -110,6 +110,21 @@ pub fn Ledger.finish(edit self, take attempt: Attempt, outcome: Outcome) {
   @set(group, start, tally)
 }
 
+// Takes back an attempt whose check was never started, so that it gives no event.
+pub fn Ledger.withdraw(edit self, take attempt: Attempt) {
+  spec name = old attempt.group
+  spec window = (old self).window_of(old attempt.started)
+  spec before = (old self).tally(name, window)
+  claim @tally(name, window) == Tally { ..before, running: before.running - 1 }
+  claim differ_only_at(self, old self, name, window)
+
+  Attempt { group, started } = take attempt
+  start = @window_of(started)
+  var tally = @tally(group, start)
+  tally.running -= 1
+  @set(group, start, tally)
+}
+
 // Returns the tally of each group that has one in this window.
 pub fn Ledger.tallies_in(self, window: Moment) -> Map<Text, Tally> {
   var tallies = Map<Text, Tally>()
@@ -133,9 +148,6 @@ pub data Totals { good: Size = 0, bad: Size = 0, running: Size = 0 }
 pub fn Ledger.is_recent(self, window: Moment, span: Duration, now: Moment) -> Bool {
   window <= now and now - window < span + @length
 }
-
-// No earlier window is in the `span` that ends at `now`.
-pub fn horizon(length: WindowLength, span: Duration, now: Moment) -> Moment { now - span - length }
 
 // Adding up whole windows never leaves out a check that started in the span, and never reaches back
 // further than one more window.

@@ -1,44 +1,68 @@
+// budget run PLAN --data FOLDER [--rounds N]
 // budget report PLAN --data FOLDER [--windows]
 import cli
 import io
-import ./ledger
 import ./plan { Plan }
 import ./report
-import ./store
+import ./runner
+import ./store { Store }
 
 // Runs synthetic checks, and keeps each group's error budget.
 type Command =
+  | run(plan: cli.File, Run)        // run the checks until stopped
   | report(plan: cli.File, Report)  // print each group's budget
+
+data Run {
+  data: cli.File,   // the folder to keep the windows in
+  rounds: Rounds?,  // stop after this many rounds
+}
 
 data Report {
   data: cli.File,  // the folder that has the windows
   windows: Bool,   // list each window's events instead
 }
 
+type Rounds = Int where it >= 1
+
 Command is cli.Cli
+Run is cli.Cli { data as "--data FOLDER" }
 Report is cli.Cli { data as "--data FOLDER" }
 
-fn print_report(checks: Plan, options: Report) {
+fn run_checks(checks: Plan, options: Run) -> u8 {
+  var saved = Store.open(options.data.path(), checks.window.duration)
+  saved.load_from(checks.horizon(Clock.now()))
+  if not runner.run(checks, edit saved, options.rounds) { return 1 }
+
+  io.write_stdout(report.budgets(checks, saved.ledger, Clock.now()))
+  0
+}
+
+fn print_report(checks: Plan, options: Report) -> u8 {
   now = Clock.now()
-  length = checks.window.duration
-  events = store.read_ledger(
-    options.data.path(),
-    length,
-    ledger.horizon(length, checks.longest_period(), now),
-  )
-  io.write_stdout(
-    if options.windows {
-      report.windows(checks, events, now)
-    } else {
-      report.budgets(checks, events, now)
-    }
-  )
+  ledger = store.read_ledger(options.data.path(), checks.window.duration, checks.horizon(now))
+  text = if options.windows {
+    report.windows(checks, ledger, now)
+  } else {
+    report.budgets(checks, ledger, now)
+  }
+
+  io.write_stdout(text)
+  0
 }
 
 fn main() -> u8 {
   command = cli.read<Command>("budget") catch e { return cli.report(e) }
-  :report(file, options) = command
+  file = match command {
+    :run(file, _) | :report(file, _) => file
+  }
+
   checks = plan.parse(io.read(file.path())) catch e { return io.report(2, "budget: bad plan: {e}") }
-  print_report(checks, options) catch e { return io.report(1, "budget: {e}") }
-  0
+  {
+    match command {
+      :run(_, options) => run_checks(checks, options)
+      :report(_, options) => print_report(checks, options)
+    }
+  } catch e {
+    io.report(1, "budget: {e}")
+  }
 }

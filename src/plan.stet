@@ -41,7 +41,7 @@ pub Plan is Json
 pub fn parse(text: [u8]) -> Plan { json.decode_strict<Plan>(text) }
 
 // How far back any group's figures reach.
-pub fn Plan.longest_period(self) -> Duration {
+fn Plan.longest_period(self) -> Duration {
   var longest = 0s
   for _, group in @groups {
     longest = max(longest, max(group.period.duration, group.burn_period.duration))
@@ -49,3 +49,6 @@ pub fn Plan.longest_period(self) -> Duration {
 
   longest
 }
+
+// No earlier window counts toward any group's figures.
+pub fn Plan.horizon(self, now: Moment) -> Moment { now - @longest_period() - @window.duration }

@@ -126,6 +126,11 @@ pub fn Store.finish(edit self, take attempt: Attempt, outcome: Outcome) {
   @ledger.finish(take attempt, outcome)
 }
 
+pub fn Store.withdraw(edit self, take attempt: Attempt) {
+  @unsaved.add(@ledger.window_of(attempt.started))
+  @ledger.withdraw(take attempt)
+}
+
 // Makes every change durable. After a failure, the next call tries the rest again.
 pub fn Store.save(edit self) {
   for window in @unsaved.keys() {

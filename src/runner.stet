@@ -1,0 +1,136 @@
+// The event loop. It starts the checks that are due, and records how each one ends.
+import clock
+import exec
+import logging
+import tasks
+import ./ledger { Attempt }
+import ./plan { Check, Plan }
+import ./pool { Ended, Launch, Pool }
+import ./schedule { Interval, Schedule }
+import ./store { Store }
+
+data Job { group: Text, name: Text, check: Check }
+
+type Runner {
+  plan: Plan,
+  jobs: List<Job>,
+  schedule: Schedule,
+  began: MonotonicTime,
+  pool: Pool,
+  rounds_left: Int?,
+  is_stopping: Bool = false,
+  has_failed: Bool = false,
+}
+
+// Runs the plan for that many rounds, or for ever, and then waits for the checks that are running.
+// Returns false if the data folder failed, which has been logged.
+pub fn run(plan: Plan, edit store: Store, rounds: Int?) -> Bool {
+  var jobs = List<Job>()
+  for group, settings in plan.groups {
+    for name, check in settings.checks { jobs.push(Job { group, name, check }) }
+  }
+
+  schedule = Schedule.new(jobs.map(job => Interval(job.check.interval.duration)))
+  var runner = Runner {
+    plan,
+    jobs,
+    schedule,
+    began: Clock.monotonic(),
+    pool: Pool.new(),
+    rounds_left: rounds,
+  }
+
+  loop {
+    if not runner.is_stopping { runner.start_round(edit store) }
+    runner.record_exits(edit store)
+    if runner.is_stopping and runner.pool.size() == 0 { break }
+    runner.wait()
+  }
+
+  Runner { pool, has_failed, .. } = take runner
+  pool.close()
+  not has_failed
+}
+
+fn Runner.start_round(edit self, edit store: Store) {
+  due = @schedule.take_due(clock.since(@began))
+  if due.is_empty() { return }
+
+  // This only reads if the clock has been set back.
+  started = Clock.now()
+  horizon = @plan.horizon(started)
+  @pool.watch_during(() => store.load_from(horizon)) catch e { return @give_up("{e}") }
+
+  var round = List<Launch>()
+  for position in due {
+    job = @jobs[position]
+    round.push(Launch {
+      attempt: store.begin(job.group, started),
+      name: job.name,
+      check: job.check,
+    })
+  }
+
+  // The round is on the disk before any of it runs, so a crash can't hide a check.
+  @pool.watch_during(() => store.save()) catch e {
+    for launch in take round { store.withdraw(take launch.attempt) }
+    return @give_up("{e}")
+  }
+
+  @pool.start(take round)
+  if @rounds_left is some(left) {
+    @rounds_left = left - 1
+    if left == 1 { @is_stopping = true }
+  }
+}
+
+// Exits that arrive during the save are recorded by the next call, so a busy runner saves in
+// batches.
+fn Runner.record_exits(edit self, edit store: Store) {
+  while @pool.next_ended() is some(ended) {
+    Ended { attempt, name, result } = take ended
+    log_if_bad(attempt, name, result)
+    store.finish(take attempt, pool.outcome_of(result.status))
+  }
+
+  @pool.watch_during(() => store.save()) catch e { @give_up("{e}") }
+}
+
+// Starts no more checks. The running ones go on, and each later save tries again to record them.
+fn Runner.give_up(edit self, reason: LogLine) {
+  if not @has_failed {
+    logging.error("stopping, since the data folder failed", [("reason", reason)])
+  }
+
+  @has_failed = true
+  @is_stopping = true
+}
+
+// Waits for an exit or the next round.
+fn Runner.wait(edit self) {
+  time = if @is_stopping { forever } else { @schedule.next_round() - clock.since(@began) }
+  _ = tasks.race(() => @pool.wait_for_exit(), () => tasks.sleep(max(time, 0s)))
+}
+
+fn log_if_bad(attempt: Attempt, name: Str, result: exec.RunResult) {
+  message: LogLine = match result.status {
+    :exited(0) => return
+    :exited(code) => "check exited with {code}"
+    :killed(signal) => "check died of signal {signal}"
+    :timed_out => "check killed at its timeout"
+    :canceled => "check abandoned"
+    :not_runnable => "check couldn't start: it isn't a program"
+    :failed(reason) => "check couldn't start: {reason}"
+    :needs_terminal => "check killed for using the terminal"
+    :too_large => "check killed for writing too much"
+  }
+
+  var fields: List<(LogLine, LogLine)> = [
+    ("group", "{attempt.group}"),
+    ("check", "{name}"),
+    ("started", "{attempt.started}"),
+  ]
+  errors = result.error.trim()
+  if not errors.is_empty() { fields.push(("stderr", "{errors.utf8_lossy()}")) }
+  logging.warn(message, fields)
+}

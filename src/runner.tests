@@ -1,0 +1,119 @@
+// These tests run the real main with fake checks, on a simulated machine whose clock starts just
+// after 09:00.
+import exec { Script }
+import server/scenarios { power_loss, run_command, set_disk_fault, start_command, wait }
+import ./main
+
+with scenarios
+
+// A check is a program of the same name, with an interval and a timeout.
+fn with_checks(checks: [(Str, Str, Str)], scene: fn()) {
+  entries = checks.map(
+    ((
+      name,
+      interval,
+      timeout,
+    )) => "\"{name}\": \{\"command\": [\"{name}\"], \"interval\": \"{interval}\", \"timeout\": \"{timeout}\"}"
+  )
+  text =
+    `{"window": "1m", "groups": {"site": {"objective": 50, "checks": {` + entries.join(",") + "}}}}"
+  scenarios.run(main.main, autostart: false, files: [("plan", text)], () => {
+    Exec.only_scripts = true
+    Exec.register("silent", Script {})
+    Exec.register("slow", Script { steps: [:sleep(20s)] })
+    Exec.register("broken", Script { code: 7, steps: [:stderr("no route\n")] })
+    Exec.register("hung", Script { steps: [:sleep(24h)], ignores_signals: true })
+    scene()
+  })
+}
+
+// A table's rows, without its heading or its padding.
+fn rows(table: Str) -> List<Text> {
+  table.lines()[1..].map(line => line.words().list().join(" "))
+}
+
+// Each window's time, and its good, failed, timed-out, abandoned and running checks.
+fn windows() -> List<Text> {
+  result = run_command("report plan --data data --windows")
+  expect result.exit_code == 0
+  rows(result.stdout).map(row => row.replace("site 2027-03-01T", "").replace(":00Z", ""))
+}
+
+test "each exit is one event, and the bad ones are logged" {
+  with_checks([("silent", "10s", "5s"), ("broken", "20s", "5s"), ("missing", "1h", "5s")], () => {
+    result = run_command("run plan --data data --rounds 3")
+    expect result.exit_code == 0 and rows(result.stdout) == ["site 50% 3 3 0 3 0 1.00x"]
+    expect windows() == ["09:00 3 3 0 0 0"]
+    expect result.stderr.count(`warn: check exited with 7 group="site" check="broken"`) == 2
+    expect result.stderr.count(`stderr="no route"`) == 2
+    expect result.stderr.count("warn: check couldn't start: no such file") == 1
+    expect not result.stderr.contains("silent")
+  })
+}
+
+test "a timeout is one bad event where it started, though the kill is in a later window" {
+  with_checks([("hung", "1h", "90s"), ("silent", "70s", "5s")], () => {
+    runner = start_command("run plan --data data --rounds 2")
+    wait(80s)
+    expect windows() == ["09:00 1 0 0 0 1", "09:01 1 0 0 0 0"]
+    expect runner.wait_for_exit(11s) == 0 and Exec.signals == [:kill]
+    expect windows() == ["09:00 1 0 1 0 0", "09:01 1 0 0 0 0"]
+    expect runner.stderr()
+        .count(`killed at its timeout group="site" check="hung" started=2027-03-01T09:00:`)
+      == 1
+  })
+}
+
+test "a check is started again while its last run still hangs" {
+  with_checks([("hung", "10s", "1m")], () => {
+    expect run_command("run plan --data data --rounds 8").exit_code == 0
+    expect windows() == ["09:00 0 0 6 0 0", "09:01 0 0 2 0 0"]
+  })
+}
+
+test "a kill or a power cut makes one bad event of each running check" {
+  with_checks([("slow", "1h", "1m"), ("silent", "1h", "1m")], () => {
+    runner = start_command("run plan --data data")
+    wait(5s)
+    if each(true, false) { runner.signal(:kill) } else { power_loss() }
+    wait(1m)
+    expect windows() == ["09:00 1 0 0 1 0"]
+    expect run_command("run plan --data data --rounds 1").stderr
+      .contains("abandoned by an earlier run")
+    expect not run_command("run plan --data data --rounds 1").stderr
+      .contains("abandoned by an earlier run")
+    expect windows() == ["09:00 1 0 0 1 0", "09:01 4 0 0 0 0"]
+  })
+}
+
+test "a round that can't be saved isn't started" {
+  with_checks([("silent", "10s", "5s")], () => {
+    runner = start_command("run plan --data data")
+    wait(5s)
+    set_disk_fault(:full)
+    expect runner.wait_for_exit(1m) == 1 and runner.stderr().contains("the data folder failed")
+    set_disk_fault(:ok)
+    expect Exec.calls.size == 1 and windows() == ["09:00 1 0 0 0 0"]
+  })
+}
+
+test "results that couldn't be saved are kept until the disk recovers" {
+  with_checks([("slow", "1h", "1m"), ("hung", "1h", "40s")], () => {
+    runner = start_command("run plan --data data")
+    wait(5s)
+    set_disk_fault(:full)
+    wait(25s)
+    set_disk_fault(:ok)
+    expect runner.wait_for_exit(1m) == 1
+    expect windows() == ["09:00 1 0 1 0 0"]
+  })
+}
+
+test "a slow disk doesn't let a check overrun its timeout" {
+  with_checks([("silent", "1h", "1m"), ("slow", "1h", "19s")], () => {
+    set_disk_fault(:slow(12s))
+    expect run_command("run plan --data data --rounds 1").exit_code == 0
+    set_disk_fault(:ok)
+    expect windows().map(row => copy row[6..]) == ["1 0 1 0 0"]
+  })
+}
