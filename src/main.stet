@@ -2,6 +2,7 @@
 // budget report PLAN --data FOLDER [--windows]
 import cli
 import io
+import sockets
 import ./plan { Plan }
 import ./report
 import ./runner
@@ -31,7 +32,11 @@ Report is cli.Cli { data as "--data FOLDER" }
 fn run_checks(checks: Plan, options: Run) -> u8 {
   var saved = Store.open(options.data.path(), checks.window.duration)
   saved.load_from(checks.horizon(Clock.now()))
-  if not runner.run(checks, edit saved, options.rounds) { return 1 }
+  is_saved = sockets.receive_signals(
+    [:int, :term, :hup],
+    signals => runner.run(checks, edit saved, options.rounds, signals),
+  )
+  if not is_saved { return 1 }
 
   io.write_stdout(report.budgets(checks, saved.ledger, Clock.now()))
   0

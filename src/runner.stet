@@ -2,7 +2,9 @@
 import clock
 import exec
 import logging
+import sockets { SignalQueue }
 import tasks
+import unix
 import ./ledger { Attempt }
 import ./plan { Check, Plan }
 import ./pool { Ended, Launch, Pool }
@@ -19,12 +21,13 @@ type Runner {
   pool: Pool,
   rounds_left: Int?,
   is_stopping: Bool = false,
+  was_signaled: Bool = false,
   has_failed: Bool = false,
 }
 
-// Runs the plan for that many rounds, or for ever, and then waits for the checks that are running.
-// Returns false if the data folder failed, which has been logged.
-pub fn run(plan: Plan, edit store: Store, rounds: Int?) -> Bool {
+// Runs the plan for that many rounds or until a signal, and then waits for the checks that are
+// running. Returns false if the data folder failed, which has been logged.
+pub fn run(plan: Plan, edit store: Store, rounds: Int?, signals: SignalQueue) -> Bool {
   var jobs = List<Job>()
   for group, settings in plan.groups {
     for name, check in settings.checks { jobs.push(Job { group, name, check }) }
@@ -44,7 +47,7 @@ pub fn run(plan: Plan, edit store: Store, rounds: Int?) -> Bool {
     if not runner.is_stopping { runner.start_round(edit store) }
     runner.record_exits(edit store)
     if runner.is_stopping and runner.pool.size() == 0 { break }
-    runner.wait()
+    if runner.wait(signals) is some(signal) { runner.handle(signal) }
   }
 
   Runner { pool, has_failed, .. } = take runner
@@ -106,10 +109,25 @@ fn Runner.give_up(edit self, reason: LogLine) {
   @is_stopping = true
 }
 
-// Waits for an exit or the next round.
-fn Runner.wait(edit self) {
+// Waits for an exit, a signal or the next round.
+fn Runner.wait(edit self, signals: SignalQueue) -> unix.SignalKind? {
   time = if @is_stopping { forever } else { @schedule.next_round() - clock.since(@began) }
-  _ = tasks.race(() => @pool.wait_for_exit(), () => tasks.sleep(max(time, 0s)))
+  (_, signal) = tasks.race(() => @pool.wait_for_exit(), () => signals.next(max(time, 0s)))
+  signal
+}
+
+// Abandoning checks spends budget, so it takes a further Ctrl-C. A repeat of SIGTERM or SIGHUP
+// isn't enough, since a supervisor or a closing terminal may send those twice.
+fn Runner.handle(edit self, signal: unix.SignalKind) {
+  @is_stopping = true
+  if not @was_signaled {
+    @was_signaled = true
+    logging.log(:info, "stopping once the running checks end; Ctrl-C abandons them", numbers: [
+      ("running", @pool.size()),
+    ])
+  } else if signal is :int {
+    @pool.abandon_all()
+  }
 }
 
 fn log_if_bad(attempt: Attempt, name: Str, result: exec.RunResult) {

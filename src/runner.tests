@@ -1,6 +1,7 @@
 // These tests run the real main with fake checks, on a simulated machine whose clock starts just
 // after 09:00.
 import exec { Script }
+import tasks
 import server/scenarios { power_loss, run_command, set_disk_fault, start_command, wait }
 import ./main
 
@@ -115,5 +116,91 @@ test "a slow disk doesn't let a check overrun its timeout" {
     expect run_command("run plan --data data --rounds 1").exit_code == 0
     set_disk_fault(:ok)
     expect windows().map(row => copy row[6..]) == ["1 0 1 0 0"]
+  })
+}
+
+test "a signal mid-round starts nothing more, and lets the running checks end" {
+  with_checks([("slow", "10s", "1m"), ("hung", "10s", "30s")], () => {
+    runner = start_command("run plan --data data")
+    wait(5s)
+    runner.signal(each(:term, :int, :hup))
+    wait(1s)
+    runner.signal(each(:term, :hup))
+    expect runner.wait_for_exit(1m) == 0 and Exec.calls.size == 2
+    expect windows() == ["09:00 1 0 1 0 0"]
+  })
+}
+
+test "a further Ctrl-C kills the running checks, and each is one bad event" {
+  with_checks([("silent", "1h", "1m"), ("hung", "1h", "1m")], () => {
+    runner = start_command("run plan --data data")
+    for _ in 0..2 {
+      wait(1s)
+      runner.signal(:int)
+    }
+
+    expect runner.wait_for_exit(1s) == 0 and Exec.signals == [:kill]
+    expect rows(runner.stdout()) == ["site 50% 1 1 0 1 0 1.00x"]
+    expect windows() == ["09:00 1 0 0 1 0"]
+  })
+}
+
+test "of two runners started together one runs, and reports beside it count each check once" {
+  with_checks([("slow", "1h", "1m"), ("hung", "1h", "30s")], () => {
+    expect run_command("run plan --data data --rounds 1").exit_code == 0
+    results = simulate(
+      only: [],
+      () => tasks.map(
+        [
+          "run plan --data data --rounds 1",
+          "report plan --data data",
+          "run plan --data data --rounds 1",
+        ],
+        line => run_command(line),
+      ),
+    )
+    expect [results[0].exit_code, results[2].exit_code].sorted() == [0, 1]
+    expect rows(results[1].stdout)[0] is "site 50% 1 1 0 1 0 1.00x" | "site 50% 1 1 2 1 0 1.00x"
+    expect windows() == ["09:00 2 0 2 0 0"]
+  })
+}
+
+// The number of events in all windows, none of which may have a check that's still running.
+fn event_count() -> Int {
+  windows().sum(row => {
+    counts = row.words().list()[1..].map(word => word.to_int() else panic("it's a count"))
+    expect counts[4] == 0
+    counts.sum()
+  })
+}
+
+test "whatever fails, no check that started is lost or counted twice" {
+  with_checks([("silent", "1m", "5s"), ("hung", "1m", "70s")], () => {
+    expect run_command("run plan --data data --rounds 1").exit_code == 0
+    result = simulate(() => run_command("run plan --data data --rounds 2"))
+    counted = event_count()
+
+    // Unlike Exec.calls, this has the starts that were made to fail.
+    started = Exec.spawn.calls.size
+
+    // A round is saved before it starts, so the round that a fault cut short may count in full.
+    expect counted % 2 == 0 and started <= counted <= started + 2
+    if result.exit_code == 0 { expect counted == started }
+
+    expect run_command("run plan --data data --rounds 1").exit_code == 0
+    expect event_count() == counted + 2
+  })
+}
+
+test "what's reported after a kill outlasts a power cut" {
+  with_checks([("silent", "1m", "5s")], () => {
+    set_disk_fault(:slow(2s))
+    runner = start_command("run plan --data data")
+    wait(each(1..12) * 1s)
+    runner.signal(:kill)
+    set_disk_fault(:ok)
+    before = run_command("report plan --data data --windows")
+    power_loss()
+    expect run_command("report plan --data data --windows") == before
   })
 }

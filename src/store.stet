@@ -48,6 +48,9 @@ pub fn read_ledger(folder: Path, length: WindowLength, from: Moment) -> Ledger {
     none
   }
 
+  // A runner may have been killed during a save, and a power cut mustn't undo what's reported.
+  if lock is not none { io.sync(folder) }
+
   var ledger = Ledger.new(length)
   for window in list_windows(folder) {
     if window < from { continue }
