@@ -135,6 +135,15 @@ pub fn Ledger.tallies_in(self, window: Moment) -> Map<Text, Tally> {
   tallies
 }
 
+pub fn Ledger.has_running(self, window: Moment) -> Bool {
+  @tallies_in(window).any((_, tally) => tally.running > 0)
+}
+
+// Drops the earlier windows, to free their memory.
+pub fn Ledger.forget_before(edit self, first: Moment) {
+  for _, edit windows in @groups { windows.retain((window, _) => window >= first) }
+}
+
 // Returns the windows in which a group has a tally, oldest first.
 pub fn Ledger.windows(self, group: Str) -> List<Moment> {
   windows = @groups.get(group) else return []

@@ -1,4 +1,5 @@
 // What the operator is told about each group.
+import logging
 import time
 import unicode
 import ./budget { Budget, Burn }
@@ -77,4 +78,26 @@ pub fn windows(plan: Plan, ledger: Ledger, now: Moment) -> Text {
   }
 
   format(rows, 2)
+}
+
+// Logs a line for each group that has events in a window, with its budget as it is now.
+pub fn log_summary(plan: Plan, ledger: Ledger, window: Moment, now: Moment) {
+  message: LogLine = if now - window >= ledger.length { "window closed" } else { "window so far" }
+  for name, group in plan.groups {
+    tally = ledger.tally(name, window)
+    if tally.good == 0 and tally.bad() == 0 { continue }
+
+    Standing { budget, burn, .. } = Standing.of(ledger, name, group, now)
+    logging.log(
+      if budget.remaining < 0 { :warn } else { :info },
+      message,
+      fields: [("group", "{name}"), ("window", "{time.Timestamp.of(window)}"), ("burn", "{burn}")],
+      numbers: [
+        ("good", Int(tally.good)),
+        ("bad", tally.bad()),
+        ("allowance", budget.allowance),
+        ("remaining", budget.remaining),
+      ],
+    )
+  }
 }

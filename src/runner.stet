@@ -5,9 +5,10 @@ import logging
 import sockets { SignalQueue }
 import tasks
 import unix
-import ./ledger { Attempt }
+import ./ledger { Attempt, Ledger }
 import ./plan { Check, Plan }
 import ./pool { Ended, Launch, Pool }
+import ./report
 import ./schedule { Interval, Schedule }
 import ./store { Store }
 
@@ -20,6 +21,8 @@ type Runner {
   began: MonotonicTime,
   pool: Pool,
   rounds_left: Int?,
+  // The windows that have had a round since their last summary. Every running check is in one.
+  open_windows: Set<Moment> = Set(),
   is_stopping: Bool = false,
   was_signaled: Bool = false,
   has_failed: Bool = false,
@@ -46,8 +49,13 @@ pub fn run(plan: Plan, edit store: Store, rounds: Int?, signals: SignalQueue) ->
   loop {
     if not runner.is_stopping { runner.start_round(edit store) }
     runner.record_exits(edit store)
+    runner.close_windows(edit store)
     if runner.is_stopping and runner.pool.size() == 0 { break }
-    if runner.wait(signals) is some(signal) { runner.handle(signal) }
+    if runner.wait(store.ledger, signals) is some(signal) { runner.handle(signal) }
+  }
+
+  for window in runner.open_windows {
+    report.log_summary(runner.plan, store.ledger, window, Clock.now())
   }
 
   Runner { pool, has_failed, .. } = take runner
@@ -80,6 +88,7 @@ fn Runner.start_round(edit self, edit store: Store) {
     return @give_up("{e}")
   }
 
+  @open_windows.add(store.ledger.window_of(started))
   @pool.start(take round)
   if @rounds_left is some(left) {
     @rounds_left = left - 1
@@ -109,9 +118,31 @@ fn Runner.give_up(edit self, reason: LogLine) {
   @is_stopping = true
 }
 
-// Waits for an exit, a signal or the next round.
-fn Runner.wait(edit self, signals: SignalQueue) -> unix.SignalKind? {
-  time = if @is_stopping { forever } else { @schedule.next_round() - clock.since(@began) }
+// Summarizes each window that's over and whose checks have all ended.
+fn Runner.close_windows(edit self, edit store: Store) {
+  now = Clock.now()
+  closed = @open_windows.filter(window => time_to_close(store.ledger, window, now) <= 0s)
+  if closed.is_empty() { return }
+
+  for window in closed {
+    report.log_summary(@plan, store.ledger, window, now)
+    @open_windows.swap_remove(window)
+  }
+
+  var oldest_needed = @plan.horizon(now)
+  for window in @open_windows { oldest_needed = min(oldest_needed, window) }
+  store.unload_before(oldest_needed)
+}
+
+// While a window has a running check, only an exit can close it.
+fn time_to_close(ledger: Ledger, window: Moment, now: Moment) -> Duration {
+  if ledger.has_running(window) { forever } else { ledger.length - (now - window) }
+}
+
+// Waits for an exit, a signal, the next round or the end of a window.
+fn Runner.wait(edit self, ledger: Ledger, signals: SignalQueue) -> unix.SignalKind? {
+  var time = if @is_stopping { forever } else { @schedule.next_round() - clock.since(@began) }
+  for window in @open_windows { time = min(time, time_to_close(ledger, window, Clock.now())) }
   (_, signal) = tasks.race(() => @pool.wait_for_exit(), () => signals.next(max(time, 0s)))
   signal
 }

@@ -2,7 +2,7 @@
 // after 09:00.
 import exec { Script }
 import tasks
-import server/scenarios { power_loss, run_command, set_disk_fault, start_command, wait }
+import server/scenarios { move_clock, power_loss, run_command, set_disk_fault, start_command, wait }
 import ./main
 
 with scenarios
@@ -202,5 +202,50 @@ test "what's reported after a kill outlasts a power cut" {
     before = run_command("report plan --data data --windows")
     power_loss()
     expect run_command("report plan --data data --windows") == before
+  })
+}
+
+fn summaries(log: Str) -> List<Text> {
+  log.lines()
+    .filter(line => line.contains(": window "))
+    .map(line => line.replace("2027-03-01T", "").replace("\"", ""))
+}
+
+test "a window is summarized once it's over and its checks have ended" {
+  with_checks([("hung", "1h", "90s"), ("silent", "200s", "5s")], () => {
+    runner = start_command("run plan --data data --rounds 3")
+    wait(85s)
+    expect summaries(runner.stderr()).is_empty()
+    wait(10s)
+    expect summaries(runner.stderr()).size == 1
+    wait(150s)
+    expect summaries(runner.stderr()).size == 2
+    expect runner.wait_for_exit(5m) == 0
+    expect summaries(runner.stderr()) == [
+      "info: window closed group=site window=09:00:00Z burn=1.00x good=1 bad=1 allowance=1 remaining=0",
+      "info: window closed group=site window=09:03:00Z burn=0.67x good=1 bad=0 allowance=1 remaining=0",
+      "info: window so far group=site window=09:06:00Z burn=0.50x good=1 bad=0 allowance=2 remaining=1",
+    ]
+  })
+}
+
+test "an overspent budget's summary is a warning" {
+  with_checks([("broken", "1m", "5s")], () => {
+    expect summaries(run_command("run plan --data data --rounds 1").stderr) == [
+      "warn: window so far group=site window=09:00:00Z burn=2.00x good=0 bad=1 allowance=0 remaining=-1",
+    ]
+  })
+}
+
+test "a clock that's set far ahead and then back loses no event" {
+  with_checks([("silent", "20s", "5s"), ("hung", "1h", "50s")], () => {
+    runner = start_command("run plan --data data --rounds 5")
+    wait(10s)
+    move_clock(2400h)
+    wait(60s)
+    move_clock(-2400h - 1m)
+    expect runner.wait_for_exit(1m) == 0
+    expect windows() == ["09:00 2 0 1 0 0"]
+    expect rows(runner.stdout()) == ["site 50% 2 1 0 1 0 0.67x"]
   })
 }

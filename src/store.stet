@@ -116,6 +116,16 @@ fn Store.load(edit self, window: Moment) {
   }
 }
 
+// Frees the memory of the windows before `from`, in which no check may be running. Their files
+// stay.
+pub fn Store.unload_before(edit self, from: Moment) {
+  if @unsaved.any(window => window < from) { return }
+  if @loaded_from is some(loaded) and loaded < from {
+    @ledger.forget_before(from)
+    @loaded_from = from
+  }
+}
+
 pub fn Store.begin(edit self, group: Str, started: Moment) -> Attempt {
   // Saving a window that wasn't loaded would erase what its file has.
   require @loaded_from is some(loaded) and loaded <= @ledger.window_of(started)

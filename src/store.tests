@@ -67,3 +67,21 @@ test "older windows and other files aren't read" {
 
   expect read_ledger("data", 1m, at(60)).windows("login").is_empty()
 }
+
+test "a window is only unloaded once it's saved, and can be loaded again" {
+  var store = open_store()
+  store.record(0, :good)
+  store.record(60, :good)
+  store.unload_before(at(60))
+  expect store.ledger.windows("login") == [at(0), at(60)]
+
+  store.save()
+  store.unload_before(at(60))
+  expect store.ledger.windows("login") == [at(60)]
+
+  store.record(60, :failed)
+  store.load_from(at(0))
+  store.record(0, :failed)
+  store.save()
+  for second in [0, 60] { expect saved_tally(second) == Tally { good: 1, failed: 1 } }
+}
