@@ -1,12 +1,78 @@
 #!/bin/sh
-# Tries the built program, $PROGRAM, in an empty folder.
+# Tries the built program, $PROGRAM, with real processes and signals. It runs in an empty folder.
 set -eu
 
-cat > plan.json <<'PLAN'
-{"groups": {"site": {"objective": 50, "checks": {
-  "silent": {"command": ["true"], "interval": "1s", "timeout": "20s"}
-}}}}
-PLAN
+# Writes a plan with one group, from pairs of a shell line and its timeout.
+write_plan() {
+  checks=''
+  while [ $# -gt 0 ]; do
+    checks="$checks${checks:+,} \"c$#\": {\"command\": [\"sh\", \"-c\", \"$1\"],
+      \"interval\": \"1h\", \"timeout\": \"$2\"}"
+    shift 2
+  done
+  echo "{\"groups\": {\"site\": {\"objective\": 50, \"checks\": {$checks}}}}" > plan.json
+  rm -rf data pid go
+}
 
-mkdir data
-"$PROGRAM" report plan.json --data data | tr -s ' ' | grep -qx 'site 50% 0 0 0 0 0 -'
+# Compares the good, failed, timed-out, abandoned and running checks of the only window.
+expect_window() {
+  got=$("$PROGRAM" report plan.json --data data --windows | awk 'NR > 1 { print $3, $4, $5, $6, $7 }')
+  [ "$got" = "$1" ] || { echo "expected '$1', but got '$got'"; cat log; exit 1; }
+}
+
+eventually() {
+  for _ in $(seq 300); do
+    if "$@" 2> /dev/null; then return; fi
+    sleep 0.1
+  done
+  echo "never true: $*"
+  exit 1
+}
+
+is_gone() { ! kill -0 "$1"; }
+
+start_runner() {
+  "$PROGRAM" run plan.json --data data > out 2> log &
+  runner=$!
+  trap 'kill -KILL $runner 2> /dev/null || true' EXIT
+  eventually test -s pid
+}
+
+# This ignores SIGTERM, and hangs in a process that has left its group.
+stubborn="trap '' TERM; setsid sleep 100 & echo \$! > pid; wait"
+
+# Each kind of exit is one event, and a timeout kills all that the check started.
+write_plan true 30s 'echo no route >&2; exit 7' 30s 'kill -KILL $$' 30s 'yes >&2' 2s "$stubborn" 2s
+"$PROGRAM" run plan.json --data data --rounds 1 > out 2> log
+expect_window '1 2 2 0 0'
+tr -s ' ' < out | grep -qx 'site 50% 1 4 0 2 -2 1.60x'
+grep -q 'check exited with 7 .* stderr="no route"' log
+grep -q 'check died of signal 9' log
+is_gone "$(cat pid)" 2> /dev/null
+
+# SIGTERM lets a running check finish.
+write_plan 'echo $$ > pid; until [ -e go ]; do sleep 0.1; done' 60s
+start_runner
+kill -TERM $runner
+eventually grep -q stopping log
+expect_window '0 0 0 0 1'
+touch go
+wait $runner
+expect_window '1 0 0 0 0'
+
+# A second Ctrl-C abandons it.
+write_plan "$stubborn" 60s
+start_runner
+kill -INT $runner
+eventually grep -q stopping log
+kill -INT $runner
+wait $runner
+expect_window '0 0 0 1 0'
+is_gone "$(cat pid)" 2> /dev/null
+
+# So does SIGKILL, which leaves no process behind either.
+write_plan "$stubborn" 60s
+start_runner
+kill -KILL $runner
+eventually is_gone "$(cat pid)"
+expect_window '0 0 0 1 0'
