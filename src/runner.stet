@@ -64,6 +64,11 @@ pub fn run(plan: Plan, edit store: Store, rounds: Int?, signals: SignalQueue) ->
 }
 
 fn Runner.start_round(edit self, edit store: Store) {
+  // A round is counted, then saved, and only then started. One that starts is never withdrawn.
+  claim before Store.begin(_, _, _) { Store.save never called }
+  claim before Pool.start(_, _) { last Store.save returned _ }
+  claim if Pool.start called { Store.withdraw never called }
+
   due = @schedule.take_due(clock.since(@began))
   if due.is_empty() { return }
 
