@@ -23,19 +23,37 @@ pub fn outcome_of(status: exec.ExitStatus) -> Outcome {
   }
 }
 
-// A check's timeout begins once its whole batch has started, so batches are small.
+// A check's timeout begins with its batch, and isn't enforced until all of that has started, so
+// batches are small.
 const batch_size = 16
 
 // A check is killed without a grace period. The end of its errors is kept for the log.
 const stop_options = exec.StopOptions { grace: 0s, error_bytes: 300 }
 
-type Processes { children: Children<Int>, exits: Deque<(Int, exec.RunResult)> }
+type Processes {
+  children: Children<Int> = Children<Int>.new(0),
+  deadlines: Map<Int, MonotonicTime> = Map(),
+  exits: Deque<(Int, exec.RunResult)> = Deque(),
+}
+
+fn Processes.add(edit self, key: Int, take started: exec.StartResult, deadline: MonotonicTime) {
+  time_left = max(deadline - Clock.monotonic(), 0s)
+  if not @children.add(key, started, time_left, stop_options) { panic("each key is new") }
+  @deadlines[key] = deadline
+}
 
 // Waits until a process does something, and enforces the timeouts meanwhile.
 fn Processes.poll(edit self) {
   @children.wait()
   while @children.next() is some(event) {
-    if event is :exited(key, result) { @exits.push_back((key, result)) }
+    :exited(key, result) = event else continue
+    deadline = @deadlines.swap_remove(key) else panic("a process exits once")
+
+    // If the runner was suspended, or stuck writing its log, this check may have overrun unseen.
+    is_late = result.status is :exited(0) and Clock.monotonic() > deadline
+    @exits.push_back(
+      (key, if is_late { exec.RunResult { ..result, status: :timed_out } } else { result })
+    )
   }
 }
 
@@ -43,17 +61,12 @@ fn Processes.poll(edit self) {
 pub type Pool { processes: Processes, running: Map<Int, Launch>, next_key: Int }
 
 pub fn Pool.new() -> Pool {
-  Pool {
-    processes: Processes { children: Children<Int>.new(0), exits: Deque() },
-    running: Map(),
-    next_key: 0,
-  }
+  Pool { processes: Processes {}, running: Map(), next_key: 0 }
 }
 
 pub fn Pool.size(self) -> Size { @running.size }
 
-// Runs slow work while the checks are watched. Otherwise one could overrun its timeout during that
-// work, exit with 0, and be taken for good.
+// Runs slow work while the checks are watched, so that exits and timeouts are still seen on time.
 pub fn Pool.watch_during<R, E>(edit self, work: fn() -> R fails E) -> R fails E {
   tasks.cancel_when_with(edit @processes, work, (edit processes) => {
     while tasks.yield_now() { processes.poll() }
@@ -78,12 +91,10 @@ pub fn Pool.start(edit self, take round: List<Launch>) {
   }
 
   for batch in checks.chunks(batch_size) {
+    began = Clock.monotonic()
     results = @watch_during(() => tasks.map(batch, check => spawn(check.command)))
     for i, started in take results {
-      if not @processes.children.add(key, started, batch[i].timeout.duration, stop_options) {
-        panic("each key is new")
-      }
-
+      @processes.add(key, started, began + batch[i].timeout.duration)
       key += 1
     }
   }

@@ -65,6 +65,10 @@ test "timeouts hold while the runner is busy" {
     == [("silent", :good), ("late", :timed_out)]
 }
 
+test "a check that overran while the runner was suspended isn't good" {
+  expect run_round(["late"], _ => { _ = tasks.sleep(1m) }) == [("late", :timed_out)]
+}
+
 test "abandoning the checks leaves alone one that has already exited" {
   outcomes = run_round(["late", "silent"], pool => {
     pool.wait_for_exit()

@@ -171,6 +171,7 @@ fn log_if_bad(attempt: Attempt, name: Str, result: exec.RunResult) {
     :exited(0) => return
     :exited(code) => "check exited with {code}"
     :killed(signal) => "check died of signal {signal}"
+    :timed_out if result.stop_result is none => "check wasn't seen to end by its timeout"
     :timed_out => "check killed at its timeout"
     :canceled => "check abandoned"
     :not_runnable => "check couldn't start: it isn't a program"

@@ -115,7 +115,7 @@ test "a slow disk doesn't let a check overrun its timeout" {
     set_disk_fault(:slow(12s))
     expect run_command("run plan --data data --rounds 1").exit_code == 0
     set_disk_fault(:ok)
-    expect windows().map(row => copy row[6..]) == ["1 0 1 0 0"]
+    expect windows().map(row => copy row[6..]) == ["1 0 1 0 0"] and Exec.signals == [:kill]
   })
 }
 

@@ -42,7 +42,7 @@ start_runner() {
 stubborn="trap '' TERM; setsid sleep 100 & echo \$! > pid; wait"
 
 # Each kind of exit is one event, and a timeout kills all that the check started.
-write_plan true 30s 'echo no route >&2; exit 7' 30s 'kill -KILL $$' 30s 'yes >&2' 2s "$stubborn" 2s
+write_plan true 30s 'echo no route >&2; exit 7' 30s 'kill -KILL $$' 30s 'yes >&2' 2s "$stubborn" 5s
 "$PROGRAM" run plan.json --data data --rounds 1 > out 2> log
 expect_window '1 2 2 0 0'
 tr -s ' ' < out | grep -qx 'site 50% 1 4 0 2 -2 1.60x'
@@ -76,3 +76,15 @@ start_runner
 kill -KILL $runner
 eventually is_gone "$(cat pid)"
 expect_window '0 0 0 1 0'
+
+# A check that overruns while the runner is suspended has still timed out.
+write_plan 'echo $$ > pid; until [ -e go ]; do sleep 0.1; done' 5s
+start_runner
+kill -STOP $runner
+sleep 5
+touch go
+sleep 0.5
+kill -CONT $runner
+kill -TERM $runner
+wait $runner
+expect_window '0 0 1 0 0'
