@@ -21,3 +21,28 @@
 7. A check that hangs doesn't keep any other from starting or from being timed.
 
 ## Other rules
+- Every check runs when the runner starts, and then at each multiple of its interval. Missed turns
+  aren't made up. A check is started again even if its last run hasn't ended.
+- A check's start time is its round's. Its timeout runs from when its own process is launched, which
+  in a round of hundreds can be a fraction of a second later.
+- A round is saved before it starts. So after a crash, a check that was about to start, or had only
+  just ended, counts as abandoned too.
+- A check that can't be started is one bad event, even if the cause is the runner's machine. Each
+  running check needs two processes and two open files.
+- At its timeout a check gets SIGKILL at once. Whatever a check started is killed when it ends.
+- A success counts only if the runner sees it by the timeout. So if the runner is suspended, or
+  nobody reads its log, checks that are running may count as timed out.
+- A check gets the runner's folder and variables, and no input. Its output is dropped. If it's bad,
+  the last 300 bytes of its errors are logged.
+- Windows are aligned to the start of 1970 in UTC. A period has every window that it touches, so it
+  reaches back up to one window further than it says. Windows in the future aren't in it.
+- Running checks count toward no budget. Budgets use the plan's current objectives, and a group that's
+  no longer in the plan keeps its events but isn't reported.
+- The burn rate is rounded up. It's `-` with no events, and `inf` for a bad event under an objective
+  of 100. An objective has at most four decimal places.
+- A window's summary waits for all of its checks, and gives the budget as it is at that moment. It's a
+  warning if the budget is overspent. A window that's still open at exit is logged as "so far".
+- If a save fails, the runner starts nothing more, waits for the running checks, tries again as they
+  end, and exits with 1.
+- A data folder has one runner at a time. A plan is refused if the period's saved windows have another
+  length or one is damaged. The plan is read once, at the start.
