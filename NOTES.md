@@ -30,8 +30,11 @@
 - A check that can't be started is one bad event, even if the cause is the runner's machine. Each
   running check needs two processes and two open files.
 - At its timeout a check gets SIGKILL at once. Whatever a check started is killed when it ends.
-- A success counts only if the runner sees it by the timeout. So if the runner is suspended, or
-  nobody reads its log, checks that are running may count as timed out.
+- A success counts only if the runner sees it by the timeout. So if the runner is suspended, checks
+  that are running may count as timed out.
+- While nobody reads the log, the checks go on, and up to 16 MB of lines wait in memory, which a kill
+  loses. Later lines are dropped until the reader catches up, and one line gives their number. At exit
+  the runner waits for its log to be read, but for only 5 s if it has had a signal.
 - A check gets the runner's folder and variables, and no input. Its output is dropped. If it's bad,
   the last 300 bytes of its errors are logged.
 - Windows are aligned to the start of 1970 in UTC. A period has every window that it touches, so it

@@ -3,6 +3,7 @@
 import cli
 import io
 import sockets
+import ./backlog { Backlog }
 import ./plan { Plan }
 import ./report
 import ./runner
@@ -32,10 +33,19 @@ Report is cli.Cli { data as "--data FOLDER" }
 fn run_checks(checks: Plan, options: Run) -> u8 {
   var saved = Store.open(options.data.path(), checks.window.duration)
   saved.load_from(checks.horizon(Clock.now()))
-  is_saved = sockets.receive_signals(
-    [:int, :term, :hup],
-    signals => runner.run(checks, edit saved, options.rounds, signals),
-  )
+  is_saved = sockets.receive_signals([:int, :term, :hup], signals => {
+    with Backlog = backlog.Lines.new(backlog.max_bytes) {
+      backlog.write_during(() => {
+        ending = with Log = backlog.QueuedLog {} {
+          runner.run(checks, edit saved, options.rounds, signals)
+        }
+
+        backlog.drain(signals, ending.was_signaled)
+        ending.is_saved
+      })
+    }
+  })
+
   if not is_saved { return 1 }
 
   io.write_stdout(report.budgets(checks, saved.ledger, Clock.now()))

@@ -49,7 +49,7 @@ fn Processes.poll(edit self) {
     :exited(key, result) = event else continue
     deadline = @deadlines.swap_remove(key) else panic("a process exits once")
 
-    // If the runner was suspended, or stuck writing its log, this check may have overrun unseen.
+    // If the runner was suspended, this check may have overrun unseen.
     is_late = result.status is :exited(0) and Clock.monotonic() > deadline
     @exits.push_back(
       (key, if is_late { exec.RunResult { ..result, status: :timed_out } } else { result })

@@ -28,9 +28,12 @@ type Runner {
   has_failed: Bool = false,
 }
 
+// `is_saved` is false if the data folder failed, which has been logged.
+pub data Ending { is_saved: Bool, was_signaled: Bool }
+
 // Runs the plan for that many rounds or until a signal, and then waits for the checks that are
-// running. Returns false if the data folder failed, which has been logged.
-pub fn run(plan: Plan, edit store: Store, rounds: Int?, signals: SignalQueue) -> Bool {
+// running.
+pub fn run(plan: Plan, edit store: Store, rounds: Int?, signals: SignalQueue) -> Ending {
   var jobs = List<Job>()
   for group, settings in plan.groups {
     for name, check in settings.checks { jobs.push(Job { group, name, check }) }
@@ -58,9 +61,9 @@ pub fn run(plan: Plan, edit store: Store, rounds: Int?, signals: SignalQueue) ->
     report.log_summary(runner.plan, store.ledger, window, Clock.now())
   }
 
-  Runner { pool, has_failed, .. } = take runner
+  Runner { pool, has_failed, was_signaled, .. } = take runner
   pool.close()
-  not has_failed
+  Ending { is_saved: not has_failed, was_signaled }
 }
 
 fn Runner.start_round(edit self, edit store: Store) {

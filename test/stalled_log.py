@@ -1,0 +1,89 @@
+#!/usr/bin/env python3
+# Runs checks while nobody reads the log, which a simulated machine can't do.
+import json
+import os
+import signal
+import socket
+import subprocess
+import time
+
+
+def check(line, timeout):
+    return {"command": ["sh", "-c", line], "interval": "1s", "timeout": timeout}
+
+
+# The noisy checks' lines overfill a pipe in the first round, and a socket too.
+groups = {
+    "noisy": {f"c{n}": check("printf %0300d 0 >&2; exit 1", "60s") for n in range(300)},
+    "healthy": {f"c{n}": check("sleep 1", "60s") for n in range(20)},
+    "hung": {"c": check("sleep 10; touch overran", "2s")},
+}
+EXPECTED = [[0, 600, 0], [40, 0, 0], [0, 2, 0]]
+with open("plan.json", "w") as plan:
+    json.dump({"groups": {name: {"objective": 50, "checks": checks} for name, checks in groups.items()}}, plan)
+
+
+def command(verb, data):
+    return [os.environ["PROGRAM"], verb, "plan.json", "--data", data]
+
+
+# Each group's good, bad and running checks.
+def counts(table):
+    return [[int(word) for word in row.split()[2:5]] for row in table.splitlines()[1:]]
+
+
+# Returns the runner once every check has ended and been saved, with its log still unread.
+def run_unread(data, log):
+    runner = subprocess.Popen(
+        [*command("run", data), "--rounds", "2"], stdout=subprocess.PIPE, stderr=log)
+    deadline = time.monotonic() + 45
+    while True:
+        table = subprocess.run(command("report", data), capture_output=True).stdout
+        if counts(table) == EXPECTED:
+            return runner
+        if time.monotonic() > deadline:
+            runner.kill()
+            raise AssertionError(f"{data}: the checks didn't end as expected: {table}")
+        time.sleep(0.2)
+
+
+def expect_exit(runner):
+    try:
+        assert runner.wait(30) == 0
+    finally:
+        runner.kill()
+    assert counts(runner.stdout.read()) == EXPECTED
+    assert not os.path.exists("overran")
+
+
+def expect_every_line(log):
+    assert log.count(b'stderr="' + b"0" * 300 + b'"\n') == 600, log[-1000:]
+    assert log.count(b"warn: check killed at its timeout") == 2, log[-1000:]
+
+
+# A reader that comes back gets every line.
+runner = run_unread("pipe", subprocess.PIPE)
+assert runner.poll() is None, "the log never stalled"
+expect_every_line(runner.stderr.read())
+expect_exit(runner)
+
+# One that never does can't keep the runner from stopping. A supervisor's log is often a socket.
+ours, theirs = socket.socketpair()
+theirs.setsockopt(socket.SOL_SOCKET, socket.SO_SNDBUF, 4096)
+runner = run_unread("socket", theirs)
+assert runner.poll() is None, "the log never stalled"
+runner.send_signal(signal.SIGTERM)
+expect_exit(runner)
+
+# Nor does one that has gone.
+read_end, write_end = os.pipe()
+os.close(read_end)
+expect_exit(run_unread("closed", write_end))
+
+# In a file that has both streams, the budgets follow the log and overwrite none of it.
+with open("both", "w+b") as both:
+    subprocess.run([*command("run", "file"), "--rounds", "2"], stdout=both, stderr=both, timeout=60)
+    both.seek(0)
+    log, _, table = both.read().rpartition(b"group  ")
+expect_every_line(log)
+assert counts(table) == EXPECTED, table
