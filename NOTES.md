@@ -9,6 +9,10 @@
   and also that one may be abandoned. Here it's one bad event, since nobody saw it succeed. So that
   a restart doesn't spend budget, an ordinary stop waits for the running checks.
 - **Is the period a calendar one?** Here it rolls: it ends now.
+- **What if the limit on open files is too low for the plan?** Here `run` refuses to start, and names
+  the limit that it needs. Under 1,024 that's any plan of over 240 checks, even one whose checks are
+  so quick that they'd usually fit. Running it anyway would count healthy checks as bad once enough
+  others were slow.
 
 ## Rules that must always hold
 1. Every check that starts gives exactly one event, good or bad.
@@ -27,8 +31,10 @@
   in a round of hundreds can be a fraction of a second later.
 - A round is saved before it starts. So after a crash, a check that was about to start, or had only
   just ended, counts as abandoned too.
-- A check that can't be started is one bad event, even if the cause is the runner's machine. Each
-  running check needs two processes and two open files.
+- A check that can't be started is one bad event, even if the cause is the runner's machine.
+- Each running check needs two processes and four open files, and the runner keeps 64 files for itself.
+  `run` refuses a plan unless the hard limit has room for one run of every check. A run that overlaps
+  its check's earlier one needs a spare place beyond those, and can't be started without one.
 - At its timeout a check gets SIGKILL at once. Whatever a check started is killed when it ends.
 - A success counts only if the runner sees it by the timeout. So if the runner is suspended, checks
   that are running may count as timed out.

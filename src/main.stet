@@ -3,9 +3,11 @@
 import cli
 import io
 import sockets
+import unix { Process }
 import ./backlog { Backlog }
 import ./plan { Plan }
 import ./report
+import ./room { Room }
 import ./runner
 import ./store { Store }
 
@@ -30,14 +32,22 @@ Command is cli.Cli
 Run is cli.Cli { data as "--data FOLDER" }
 Report is cli.Cli { data as "--data FOLDER" }
 
+fn open_file_limit() -> Int {
+  if Process.resource_limit(:files) is :ok(limit, _) { limit } else { unix.unlimited }
+}
+
 fn run_checks(checks: Plan, options: Run) -> u8 {
+  room = Room.new(checks.check_count(), open_file_limit()) catch e {
+    return io.report(2, "budget: {e}")
+  }
+
   var saved = Store.open(options.data.path(), checks.window.duration)
   saved.load_from(checks.horizon(Clock.now()))
   is_saved = sockets.receive_signals([:int, :term, :hup], signals => {
     with Backlog = backlog.Lines.new(backlog.max_bytes) {
       backlog.write_during(() => {
         ending = with Log = backlog.QueuedLog {} {
-          runner.run(checks, edit saved, options.rounds, signals)
+          runner.run(checks, edit saved, room, options.rounds, signals)
         }
 
         backlog.drain(signals, ending.was_signaled)

@@ -40,6 +40,8 @@ pub Plan is Json
 // drop a check.
 pub fn parse(text: [u8]) -> Plan { json.decode_strict<Plan>(text) }
 
+pub fn Plan.check_count(self) -> Size { @groups.values().sum(group => group.checks.size) }
+
 // How far back any group's figures reach.
 fn Plan.longest_period(self) -> Duration {
   var longest = 0s

@@ -4,9 +4,11 @@ import exec
 import tasks
 import ./ledger { Attempt, Outcome }
 import ./plan { Check }
+import ./room { Room }
 
-// A check that has been counted as running, and is ready to start.
-pub data Launch { attempt: Attempt, name: Text, check: Check }
+// A check that has been counted as running, and is ready to start. `position` is its number in the
+// pool's Room.
+pub data Launch { attempt: Attempt, name: Text, check: Check, position: Size }
 
 pub data Ended { attempt: Attempt, name: Text, result: exec.RunResult }
 
@@ -30,16 +32,24 @@ const batch_size = 16
 // A check is killed without a grace period. The end of its errors is kept for the log.
 const stop_options = exec.StopOptions { grace: 0s, error_bytes: 300 }
 
+// What starting a check's process takes. A check can overlap its own earlier run, so each run has a
+// new key.
+data Order { key: Int, position: Size, check: Check }
+
+data Watched { position: Size, deadline: MonotonicTime }
+
 type Processes {
+  room: Room,
   children: Children<Int> = Children<Int>.new(0),
-  deadlines: Map<Int, MonotonicTime> = Map(),
+  watched: Map<Int, Watched> = Map(),
   exits: Deque<(Int, exec.RunResult)> = Deque(),
 }
 
-fn Processes.add(edit self, key: Int, take started: exec.StartResult, deadline: MonotonicTime) {
+fn Processes.add(edit self, order: Order, take started: exec.StartResult, began: MonotonicTime) {
+  deadline = began + order.check.timeout.duration
   time_left = max(deadline - Clock.monotonic(), 0s)
-  if not @children.add(key, started, time_left, stop_options) { panic("each key is new") }
-  @deadlines[key] = deadline
+  if not @children.add(order.key, started, time_left, stop_options) { panic("each key is new") }
+  @watched[order.key] = Watched { position: order.position, deadline }
 }
 
 // Waits until a process does something, and enforces the timeouts meanwhile.
@@ -47,7 +57,8 @@ fn Processes.poll(edit self) {
   @children.wait()
   while @children.next() is some(event) {
     :exited(key, result) = event else continue
-    deadline = @deadlines.swap_remove(key) else panic("a process exits once")
+    Watched { position, deadline } = @watched.swap_remove(key) else panic("a process exits once")
+    @room.leave(position)
 
     // If the runner was suspended, this check may have overrun unseen.
     is_late = result.status is :exited(0) and Clock.monotonic() > deadline
@@ -57,11 +68,10 @@ fn Processes.poll(edit self) {
   }
 }
 
-// A check can overlap its own earlier run, so each run has a new key.
 pub type Pool { processes: Processes, running: Map<Int, Launch>, next_key: Int }
 
-pub fn Pool.new() -> Pool {
-  Pool { processes: Processes {}, running: Map(), next_key: 0 }
+pub fn Pool.new(take room: Room) -> Pool {
+  Pool { processes: Processes { room }, running: Map(), next_key: 0 }
 }
 
 pub fn Pool.size(self) -> Size { @running.size }
@@ -83,20 +93,22 @@ fn spawn(command: [Text]) -> exec.StartResult {
 
 // Starts all of the checks. One that can't be started ends at once, with the reason as its status.
 pub fn Pool.start(edit self, take round: List<Launch>) {
-  checks = round.map(launch => launch.check)
-  var key = @next_key
+  var orders = List<Order>()
   for launch in take round {
-    if @running.put(@next_key, take launch) is not none { panic("each key is new") }
+    order = Order { key: @next_key, position: launch.position, check: launch.check }
+    if @running.put(order.key, take launch) is not none { panic("each key is new") }
     @next_key += 1
+    if @processes.room.enter(order.position) {
+      orders.push(order)
+    } else {
+      @processes.exits.push_back((order.key, exec.RunResult { status: :failed(:too_many) }))
+    }
   }
 
-  for batch in checks.chunks(batch_size) {
+  for batch in orders.chunks(batch_size) {
     began = Clock.monotonic()
-    results = @watch_during(() => tasks.map(batch, check => spawn(check.command)))
-    for i, started in take results {
-      @processes.add(key, started, began + batch[i].timeout.duration)
-      key += 1
-    }
+    results = @watch_during(() => tasks.map(batch, order => spawn(order.check.command)))
+    for i, started in take results { @processes.add(batch[i], started, began) }
   }
 }
 

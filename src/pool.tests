@@ -16,17 +16,17 @@ with Exec, Scripts = programs(), Net = FakeStreams.new()
 // did.
 fn run_round(names: [Text], meanwhile: fn(edit Pool)) -> List<(Text, Outcome)> {
   var ledger = Ledger.new(1m)
-  var pool = Pool.new()
+  var pool = Pool.new(Room.new(names.size, 1024))
   var round = List<Launch>()
   var outcomes = List<(Text, Outcome)>()
-  for name in names {
+  for position, name in names {
     check = Check {
       command: [name],
       interval: Span { duration: 1m },
       timeout: Span { duration: 5s },
     }
 
-    round.push(Launch { attempt: ledger.begin("site", Moment.epoch()), name, check })
+    round.push(Launch { attempt: ledger.begin("site", Moment.epoch()), name, check, position })
   }
 
   pool.start(take round)

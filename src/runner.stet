@@ -9,6 +9,7 @@ import ./ledger { Attempt, Ledger }
 import ./plan { Check, Plan }
 import ./pool { Ended, Launch, Pool }
 import ./report
+import ./room { Room }
 import ./schedule { Interval, Schedule }
 import ./store { Store }
 
@@ -33,7 +34,13 @@ pub data Ending { is_saved: Bool, was_signaled: Bool }
 
 // Runs the plan for that many rounds or until a signal, and then waits for the checks that are
 // running.
-pub fn run(plan: Plan, edit store: Store, rounds: Int?, signals: SignalQueue) -> Ending {
+pub fn run(
+  plan: Plan,
+  edit store: Store,
+  take room: Room,
+  rounds: Int?,
+  signals: SignalQueue,
+) -> Ending {
   var jobs = List<Job>()
   for group, settings in plan.groups {
     for name, check in settings.checks { jobs.push(Job { group, name, check }) }
@@ -45,7 +52,7 @@ pub fn run(plan: Plan, edit store: Store, rounds: Int?, signals: SignalQueue) ->
     jobs,
     schedule,
     began: Clock.monotonic(),
-    pool: Pool.new(),
+    pool: Pool.new(room),
     rounds_left: rounds,
   }
 
@@ -87,6 +94,7 @@ fn Runner.start_round(edit self, edit store: Store) {
       attempt: store.begin(job.group, started),
       name: job.name,
       check: job.check,
+      position,
     })
   }
 

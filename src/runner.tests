@@ -2,6 +2,7 @@
 // after 09:00.
 import exec { Script }
 import tasks
+import unix { Process }
 import server/scenarios { move_clock, power_loss, run_command, set_disk_fault, start_command, wait }
 import ./main
 
@@ -69,6 +70,16 @@ test "a check is started again while its last run still hangs" {
   with_checks([("hung", "10s", "1m")], () => {
     expect run_command("run plan --data data --rounds 8").exit_code == 0
     expect windows() == ["09:00 0 0 6 0 0", "09:01 0 0 2 0 0"]
+  })
+}
+
+test "checks that hang can't use up the open files that another needs" {
+  with_checks([("hung", "10s", "45s"), ("silent", "10s", "5s")], () => {
+    // This leaves one spare place, so two of the hung check's runs fit at a time.
+    Process.resource_limit.answer_next(:ok(76, 76))
+    result = run_command("run plan --data data --rounds 6")
+    expect result.exit_code == 0 and windows() == ["09:00 6 3 3 0 0"]
+    expect result.stderr.count(`too many files are open group="site" check="hung"`) == 3
   })
 }
 
