@@ -1,11 +1,14 @@
 #!/usr/bin/env python3
-# Runs 600 checks at once in 50 groups, on top of a full 30-day period of 5-minute windows.
+# Runs 611 checks at once in 50 groups, on top of a full 30-day period of 5-minute windows.
 import json
 import os
 import subprocess
 import time
 
-GROUPS = [f"group{n}" for n in range(50)]
+# Each group's good, broken and hung checks. No two are alike, so a misfiled event shows.
+GROUPS = {f"group{n}": (8 + n // 9, n % 3, n // 3 % 3) for n in range(50)}
+GOOD, BROKEN, HUNG = map(sum, zip(*GROUPS.values()))
+HISTORY = {name: 60 + n for n, name in enumerate(GROUPS)}  # Its good events in each earlier window.
 WINDOWS = 30 * 24 * 12 - 12  # An hour short, so that none leaves the period during the test.
 
 
@@ -22,32 +25,39 @@ def check(line, timeout):
     return {"command": ["sh", "-c", line], "interval": "1h", "timeout": timeout}
 
 
-# A good check passes only if all 500 good ones are running at the same time.
-together = "echo >> arrived; until [ $(wc -l < arrived) = 500 ]; do sleep 1; done"
-checks = {f"good{n}": check(together, "60s") for n in range(10)}
-checks["broken"] = check("exit 1", "60s")
-checks["hung"] = check("sleep 100", "1s")
+# A good check passes only if all the good ones are running at the same time.
+together = f"echo >> arrived; until [ $(wc -l < arrived) = {GOOD} ]; do sleep 1; done"
+groups = {}
+for name, (good, broken, hung) in GROUPS.items():
+    checks = [check(together, "60s")] * good + [check("exit 1", "60s")] * broken + [check("sleep 100", "1s")] * hung
+    groups[name] = {"objective": 99.9, "checks": dict(enumerate(checks))}
 with open("plan.json", "w") as plan:
-    json.dump({"groups": {name: {"objective": 99.9, "checks": checks} for name in GROUPS}}, plan)
+    json.dump({"groups": groups}, plan)
 
 os.mkdir("data")
-window = json.dumps({"length": 300, "groups": {name: {"good": 60} for name in GROUPS}})
+window = json.dumps({"length": 300, "groups": {name: {"good": good} for name, good in HISTORY.items()}})
 latest = int(time.time()) // 300 * 300
 for n in range(WINDOWS):
     start = time.strftime("%Y-%m-%dT%H:%M:%SZ", time.gmtime(latest - n * 300))
     with open(f"data/{start}.json", "w") as file:
         file.write(window)
 
-good = WINDOWS * 60 + 10
-allowance = (good + 2) // 1000
-expected = [[name, "99.9%", str(good), "2", "0", str(allowance), str(allowance - 2)] for name in GROUPS]
+expected = []
+for name, (good, broken, hung) in GROUPS.items():
+    good, bad = good + WINDOWS * HISTORY[name], broken + hung
+    allowance = (good + bad) // 1000
+    expected.append([name, "99.9%", str(good), str(bad), "0", str(allowance), str(allowance - bad)])
 
 rows, log = budget("run", "--rounds", "1")
 assert [row[:7] for row in rows] == expected, rows
-assert log.count("killed at its timeout") == 50 and log.count("exited with 1") == 50, log
+assert log.count("killed at its timeout") == HUNG and log.count("exited with 1") == BROKEN, log
 
 rows, _ = budget("report")
 assert [row[:7] for row in rows] == expected, rows
 
 rows, _ = budget("report", "--windows")
-assert [sum(int(row[column]) for row in rows) for column in range(2, 7)] == [good * 50, 50, 50, 0, 0]
+totals = {name: [0] * 5 for name in GROUPS}
+for name, _, *counts in rows:
+    totals[name] = [total + int(count) for total, count in zip(totals[name], counts)]
+for name, (good, broken, hung) in GROUPS.items():
+    assert totals[name] == [good + WINDOWS * HISTORY[name], broken, hung, 0, 0], (name, totals[name])

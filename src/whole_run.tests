@@ -1,0 +1,140 @@
+// Compares whole runs of the real main with a plain list of what each check did. The simulated
+// clock starts just after 09:00, and times here are in milliseconds from then.
+import exec { Script }
+import random { Rng }
+import server/scenarios { power_loss, read_file, run_command, start_command, wait }
+import ./main
+
+with scenarios
+
+table Team | objective: Int | period_minutes: Int | burn_minutes: Int {
+  login    | 50             | 60                  | 1
+  search   | 75             | 2                   | 60
+  billing  | 90             | 3                   | 2
+}
+
+// One start of a check, which would exit with `code` after `takes` if nothing killed it.
+data Run { team: Team, start: Int, takes: Int, code: Int, timeout: Int }
+
+table Stop {
+  term
+  second_interrupt
+  kill
+  power_cut
+}
+
+// Gives each team the same names for its checks, and each run a result and a length of its own.
+// Timeouts and stops fall between whole seconds, so that none ties with an exit.
+fn draw_plan(edit rng: Rng, stop_at: Int) -> (Text, List<Run>) {
+  var groups = List<Text>(), runs = List<Run>()
+  for team in Team.all {
+    var checks = List<Text>()
+    for name in 0..=rng.below(3) {
+      program = "{team.name}{name}"
+      interval = [30_000, 50_000, 70_000][rng.below(3)]
+      timeout = [9_700, 44_700, 79_700][rng.below(3)]
+      checks.push(
+        "\"{name}\": \{\"command\": [\"{program}\"], \"interval\": \"{interval}ms\", \"timeout\": \"{timeout}ms\"}"
+      )
+
+      for turn in 0..=stop_at / interval {
+        run = Run {
+          team,
+          start: turn * interval,
+          takes: rng.below(timeout / 700) * 1000,
+          code: [0, 0, 3][rng.below(3)],
+          timeout,
+        }
+
+        runs.push(run)
+        Exec.register_once(program, Script { code: run.code, steps: [:sleep(run.takes * 1ms)] })
+      }
+    }
+
+    groups.push(
+      "\"{team.name}\": \{\"objective\": {team.objective}, \"period\": \"{team.period_minutes}m\", \"burn_period\": \"{team.burn_minutes}m\", \"checks\": \{{checks.join(",")}}}"
+    )
+  }
+
+  (`{"window": "1m", "groups": {` + groups.join(",") + "}}", runs)
+}
+
+fn Run.outcome(self, stop: Stop, stop_at: Int) -> Str {
+  if stop is not :term and @start + min(@takes, @timeout) > stop_at { return "abandoned" }
+  if @takes > @timeout { "timed_out" } else if @code == 0 { "good" } else { "failed" }
+}
+
+// The file of the window that begins at this minute. It takes no account of when a check ended.
+fn expected_file(runs: [Run], minute: Int, stop: Stop, stop_at: Int) -> List<Text> {
+  Team.all.filter_map(team => {
+    here = runs.filter(run => run.team == team and run.start / 60_000 == minute)
+    if here.is_empty() { return none }
+    counts = ["good", "failed", "timed_out", "abandoned"].map(
+      kind => "\"{kind}\":{here.count(run => run.outcome(stop, stop_at) == kind)}"
+    )
+    "\"{team.name}\":\{\"running\":0,{counts.join(",")}}"
+  })
+}
+
+// A team's row of the report, at some time during this minute.
+fn expected_budget(runs: [Run], team: Team, minute: Int, stop: Stop, stop_at: Int) -> Text {
+  (good, bad) = events_since(runs, team, minute - team.period_minutes, stop, stop_at)
+  allowance = (good + bad) * (100 - team.objective) / 100
+  (lately_good, lately_bad) = events_since(runs, team, minute - team.burn_minutes, stop, stop_at)
+  burn = if lately_good + lately_bad == 0 {
+    "-"
+  } else {
+    hundredths = (lately_bad * 10_000).ceil_div((lately_good + lately_bad) * (100 - team.objective))
+    "{hundredths / 100}.{(hundredths % 100).zero_pad(2)}x"
+  }
+
+  "{team.name} {team.objective}% {good} {bad} 0 {allowance} {allowance - bad} {burn}"
+}
+
+fn events_since(runs: [Run], team: Team, minute: Int, stop: Stop, stop_at: Int) -> (Int, Int) {
+  recent = runs.filter(run => run.team == team and run.start >= minute * 60_000)
+  good = recent.count(run => run.outcome(stop, stop_at) == "good")
+  (good, recent.size - good)
+}
+
+fn rows(table: Str) -> List<Text> {
+  table.lines()[1..].map(line => line.words().list().join(" "))
+}
+
+test "however the exits interleave and the run stops, each window has the checks that started in it" (
+  seed: u64,
+  stop: Stop,
+) {
+  scenarios.run(main.main, autostart: false, () => {
+    Exec.only_scripts = true
+    var rng = random.new(seed)
+    stop_at = rng.below(200) * 1000 + 300
+    (plan, runs) = draw_plan(edit rng, stop_at)
+    scenarios.write_file("plan", plan)
+    runner = start_command("run plan --data data")
+    wait(stop_at * 1ms)
+    match stop {
+      :term => runner.signal(:term)
+      :second_interrupt => {
+        runner.signal(:int)
+        wait(100ms)
+        runner.signal(:int)
+      }
+      :kill => runner.signal(:kill)
+      :power_cut => power_loss()
+    }
+
+    wait(290s - stop_at * 1ms)
+    expect Exec.calls.size == runs.size
+    expect rows(run_command("report plan --data data").stdout)
+      == Team.all.map(team => expected_budget(runs, team, 4, stop, stop_at))
+
+    // The next run records what a crash left running. Its own round is in a window of its own.
+    expect run_command("run plan --data data --rounds 1").exit_code == 0
+    for minute in 0..4 {
+      tallies = expected_file(runs, minute, stop, stop_at)
+      file = read_file("data/2027-03-01T09:0{minute}:00Z.json") else ""
+      expect file.count("running") == tallies.size and tallies.all(tally => file.contains(tally))
+    }
+  })
+}
