@@ -47,6 +47,22 @@ pub Burn is Shown {
 
 // The rate is rounded up, so that 1.00 never hides overspending, and 0.00 never hides a bad event.
 pub fn Burn.of(objective: Objective, recent: Totals) -> Burn {
+  spec all = recent.good + recent.bad
+  spec allowed = all * (1_000_000 - objective.units)
+  claim (result is :no_events) == (all == 0)
+  claim (result is :unbounded) == (recent.bad > 0 and objective == 100)
+
+  // The rate is the bad share over the allowed share, rounded up to a hundredth.
+  claim if result is :rate(rate) and recent.bad > 0 {
+    (rate.units - 1) * allowed < recent.bad * 1_000_000 * 100 <= rate.units * allowed
+  }
+
+  // A rate is 0 exactly when nothing was bad, and above 1 exactly when too few events were good.
+  claim if result is :rate(rate) { (rate == 0) == (recent.bad == 0) }
+  claim if result is :rate(rate) {
+    (rate > 1) == (recent.good * 1_000_000 < all * objective.units)
+  }
+
   events = recent.good + recent.bad
   if events == 0 { return :no_events }
   if recent.bad == 0 { return :rate(0) }

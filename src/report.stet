@@ -12,6 +12,8 @@ pub fn Standing.of(ledger: Ledger, name: Str, group: Group, now: Moment) -> Stan
   claim result.period == ledger.totals(name, group.period.duration, now)
   claim result.budget == Budget.of(group.objective, result.period)
   claim result.budget.remaining == result.budget.allowance - result.period.bad
+  claim result.burn
+    == Burn.of(group.objective, ledger.totals(name, group.burn_period.duration, now))
 
   period = ledger.totals(name, group.period.duration, now)
   recent = ledger.totals(name, group.burn_period.duration, now)
