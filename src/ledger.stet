@@ -34,9 +34,16 @@ pub type WindowLength = Duration where it > 0s
 // A check that's counted as running. It can't be copied or dropped, so it ends exactly once.
 pub unique type Attempt { pub readonly group: Text, pub readonly started: Moment } must finish
 
-pub type Ledger { pub readonly length: WindowLength, groups: Map<Text, Windows> = Map() }
+// Only the windows from `loaded_from` on are sure to be in memory.
+pub type Ledger {
+  pub readonly length: WindowLength,
+  pub readonly loaded_from: Moment,
+  groups: Map<Text, Windows> = Map(),
+}
 
-pub fn Ledger.new(length: WindowLength) -> Ledger { Ledger { length } }
+pub fn Ledger.new(length: WindowLength, loaded_from: Moment) -> Ledger {
+  Ledger { length, loaded_from }
+}
 
 // Returns the start of the window that a moment is in.
 pub fn Ledger.window_of(self, moment: Moment) -> Moment {
@@ -52,7 +59,7 @@ pub fn Ledger.tally(self, group: Str, window: Moment) -> Tally {
 
 // Whether two ledgers agree on everything but one group's tally in one window.
 spec fn differ_only_at(a: Ledger, b: Ledger, group: Str, window: Moment) -> Bool {
-  a.length == b.length and every name: Text, start: Moment {
+  a.length == b.length and a.loaded_from == b.loaded_from and every name: Text, start: Moment {
     (name == group and start == window) or a.tally(name, start) == b.tally(name, start)
   }
 }
@@ -139,9 +146,53 @@ pub fn Ledger.has_running(self, window: Moment) -> Bool {
   @tallies_in(window).any((_, tally) => tally.running > 0)
 }
 
-// Drops the earlier windows, to free their memory.
-pub fn Ledger.forget_before(edit self, first: Moment) {
+// Notes that every saved window from `from` on has been set.
+pub fn Ledger.mark_loaded(edit self, from: Moment) { @loaded_from = min(@loaded_from, from) }
+
+// Drops the earlier windows, to free their memory. It stops at one that has a running check.
+pub fn Ledger.forget_before(edit self, from: Moment) {
+  claim old @loaded_from <= @loaded_from <= max(old @loaded_from, from)
+  claim every group: Text, window: Moment {
+    if window >= @loaded_from { @tally(group, window) == (old self).tally(group, window) }
+  }
+
+  claim every group: Text, window: Moment {
+    if window >= old @loaded_from and (old self).tally(group, window).running > 0 {
+      window >= @loaded_from
+    }
+  }
+
+  first = min(from, @oldest_running() else from)
+  if first <= @loaded_from { return }
   for _, edit windows in @groups { windows.retain((window, _) => window >= first) }
+  @loaded_from = first
+}
+
+fn Ledger.oldest_running(self) -> Moment? {
+  claim every group: Text, window: Moment {
+    if @tally(group, window).running > 0 { result is some(oldest) and oldest <= window }
+  }
+
+  var oldest: Moment? = none
+  for _, windows in @groups {
+    invariant every group: Text, window: Moment {
+      if not _rest.has(group) and @tally(group, window).running > 0 {
+        oldest is some(start) and start <= window
+      }
+    }
+
+    if oldest_running_in(windows) is some(window) { oldest = min(window, oldest else window) }
+  }
+
+  oldest
+}
+
+fn oldest_running_in(windows: Windows) -> Moment? {
+  claim every window, tally in windows {
+    if tally.running > 0 { result is some(oldest) and oldest <= window }
+  }
+
+  windows.filter_map((window, tally) => if tally.running > 0 { window } else { none }).min()
 }
 
 // Returns the windows in which a group has a tally, oldest first.
@@ -156,6 +207,13 @@ pub data Totals { good: Size = 0, bad: Size = 0, running: Size = 0 }
 // Whether any part of a window is in the `span` that ends at `now`.
 pub fn Ledger.is_recent(self, window: Moment, span: Duration, now: Moment) -> Bool {
   window <= now and now - window < span + @length
+}
+
+// Whether every window of the `span` that ends at `now` is in memory.
+pub spec fn Ledger.covers(self, span: Duration, now: Moment) -> Bool {
+  every window: Moment {
+    if @is_recent(window, span, now) { window >= @loaded_from }
+  }
 }
 
 // Adding up whole windows never leaves out a check that started in the span, and never reaches back

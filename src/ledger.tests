@@ -3,13 +3,13 @@ import random
 fn at(seconds: Int) -> Moment { Moment.from_seconds(seconds) }
 
 test "a window has its first moment, and not the next one's" {
-  ledger = Ledger.new(1m)
+  ledger = Ledger.new(1m, Moment.epoch())
   expect ledger.window_of(at(60)) == at(60) and ledger.window_of(at(120) - 1us) == at(60)
   expect ledger.window_of(at(-1)) == at(-60)
 }
 
 test "a timeout is one bad event where the check started, though a later window has begun" {
-  var ledger = Ledger.new(1m)
+  var ledger = Ledger.new(1m, Moment.epoch())
   hung = ledger.begin("login", at(59))
   quick = ledger.begin("login", at(60))
   ledger.finish(take quick, :good)
@@ -29,7 +29,9 @@ test "however the exits interleave, a window has just the checks that started in
   runs: List<Run>,
   seed: u64,
 ) {
-  var ledger = Ledger.new(100s), running = List<(Attempt, Outcome)>(), rng = random.new(seed)
+  var ledger = Ledger.new(100s, Moment.epoch())
+  var running = List<(Attempt, Outcome)>()
+  var rng = random.new(seed)
   for run in runs {
     running.push((ledger.begin(run.team.name, at(run.second)), run.outcome))
     while not running.is_empty() and rng.below(3) == 0 {
@@ -54,7 +56,7 @@ test "however the exits interleave, a window has just the checks that started in
 }
 
 test "totals have the group's windows that the span touches, and none from the future" {
-  var ledger = Ledger.new(1m)
+  var ledger = Ledger.new(1m, Moment.epoch())
   for second in [0, 60, 120, 180] {
     ledger.finish(ledger.begin("login", at(second)), :failed)
     ledger.finish(ledger.begin("search", at(second)), :good)

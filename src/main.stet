@@ -41,24 +41,25 @@ fn run_checks(checks: Plan, options: Run) -> u8 {
     return io.report(2, "budget: {e}")
   }
 
+  with Backlog = backlog.Lines.new(backlog.max_bytes) {
+    backlog.write_during(() => with Log = backlog.QueuedLog {} { run_plan(checks, room, options) })
+  }
+}
+
+fn run_plan(checks: Plan, room: Room, options: Run) -> u8 {
   var saved = Store.open(options.data.path(), checks.window.duration)
   saved.load_from(checks.horizon(Clock.now()))
   is_saved = sockets.receive_signals([:int, :term, :hup], signals => {
-    with Backlog = backlog.Lines.new(backlog.max_bytes) {
-      backlog.write_during(() => {
-        ending = with Log = backlog.QueuedLog {} {
-          runner.run(checks, edit saved, room, options.rounds, signals)
-        }
-
-        backlog.drain(signals, ending.was_signaled)
-        ending.is_saved
-      })
-    }
+    ending = runner.run(checks, edit saved, room, options.rounds, signals)
+    backlog.drain(signals, ending.was_signaled)
+    ending.is_saved
   })
 
   if not is_saved { return 1 }
 
-  io.write_stdout(report.budgets(checks, saved.ledger, Clock.now()))
+  now = Clock.now()
+  saved.load_from(checks.horizon(now))
+  io.write_stdout(report.budgets(checks, saved.ledger, now))
   0
 }
 

@@ -46,6 +46,19 @@ test "a report counts each group's own period" with scenarios {
   })
 }
 
+test "a burn period may reach back further than any period" with scenarios {
+  with_history(() => {
+    plan = two_groups.replace(`"period": "1d"`, `"period": "1h", "burn_period": "2d"`)
+    write_file("plan", plan.replace("99.95", `99.95, "period": "1h"`))
+    expect run_command("report plan --data data").stdout == """
+      group   objective  good  bad  running  allowance  remaining   burn
+      login         99%    97    2        0          0         -2  9.64x
+      search     99.95%     0    0        0          0          0      -
+
+      """
+  })
+}
+
 test "a report is refused if its data is missing or damaged" with scenarios {
   with_history(() => {
     expect run_command("report plan --data typo")

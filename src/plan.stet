@@ -2,6 +2,7 @@
 import json { Json }
 import time
 import ./budget { Objective }
+import ./ledger { Ledger }
 
 // A length of time as the operator writes it, such as "90s" or "30d".
 pub data Span { duration: Duration } where duration > 0s
@@ -44,6 +45,10 @@ pub fn Plan.check_count(self) -> Size { @groups.values().sum(group => group.chec
 
 // How far back any group's figures reach.
 fn Plan.longest_period(self) -> Duration {
+  claim every _, group in @groups {
+    group.period.duration <= result and group.burn_period.duration <= result
+  }
+
   var longest = 0s
   for _, group in @groups {
     longest = max(longest, max(group.period.duration, group.burn_period.duration))
@@ -52,5 +57,20 @@ fn Plan.longest_period(self) -> Duration {
   longest
 }
 
+// Whether a ledger has every window of every group's period and burn period.
+pub spec fn Plan.is_covered_by(self, ledger: Ledger, now: Moment) -> Bool {
+  every _, group in @groups {
+    ledger.covers(group.period.duration, now) and ledger.covers(group.burn_period.duration, now)
+  }
+}
+
 // No earlier window counts toward any group's figures.
-pub fn Plan.horizon(self, now: Moment) -> Moment { now - @longest_period() - @window.duration }
+pub fn Plan.horizon(self, now: Moment) -> Moment {
+  claim every ledger: Ledger {
+    if ledger.length == @window.duration and ledger.loaded_from <= result {
+      @is_covered_by(ledger, now)
+    }
+  }
+
+  now - @longest_period() - @window.duration
+}

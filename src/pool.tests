@@ -15,7 +15,7 @@ with Exec, Scripts = programs(), Net = FakeStreams.new()
 // Starts the programs with a timeout of 5 s, and returns how each ended, in the order that they
 // did.
 fn run_round(names: [Text], meanwhile: fn(edit Pool)) -> List<(Text, Outcome)> {
-  var ledger = Ledger.new(1m)
+  var ledger = Ledger.new(1m, Moment.epoch())
   var pool = Pool.new(Room.new(names.size, 1024))
   var round = List<Launch>()
   var outcomes = List<(Text, Outcome)>()

@@ -9,6 +9,8 @@ import ./plan { Group, Plan }
 pub data Standing { period: Totals, budget: Budget, burn: Burn }
 
 pub fn Standing.of(ledger: Ledger, name: Str, group: Group, now: Moment) -> Standing {
+  proved require ledger.covers(group.period.duration, now)
+  proved require ledger.covers(group.burn_period.duration, now)
   claim result.period == ledger.totals(name, group.period.duration, now)
   claim result.budget == Budget.of(group.objective, result.period)
   claim result.budget.remaining == result.budget.allowance - result.period.bad
@@ -37,6 +39,8 @@ fn format(rows: [List<Text>], labels: Size) -> Text {
 
 // A table with a row for each group.
 pub fn budgets(plan: Plan, ledger: Ledger, now: Moment) -> Text {
+  proved require plan.is_covered_by(ledger, now)
+
   var rows: List<List<Text>> = [
     ["group", "objective", "good", "bad", "running", "allowance", "remaining", "burn"],
   ]
@@ -60,6 +64,8 @@ pub fn budgets(plan: Plan, ledger: Ledger, now: Moment) -> Text {
 
 // A table with a row for each window of each group's period in which it started a check.
 pub fn windows(plan: Plan, ledger: Ledger, now: Moment) -> Text {
+  proved require plan.is_covered_by(ledger, now)
+
   var rows: List<List<Text>> = [
     ["group", "window", "good", "failed", "timed-out", "abandoned", "running"],
   ]
@@ -84,6 +90,8 @@ pub fn windows(plan: Plan, ledger: Ledger, now: Moment) -> Text {
 
 // Logs a line for each group that has events in a window, with its budget as it is now.
 pub fn log_summary(plan: Plan, ledger: Ledger, window: Moment, now: Moment) {
+  proved require plan.is_covered_by(ledger, now)
+
   message: LogLine = if now - window >= ledger.length { "window closed" } else { "window so far" }
   for name, group in plan.groups {
     tally = ledger.tally(name, window)

@@ -22,7 +22,7 @@ type Runner {
   began: MonotonicTime,
   pool: Pool,
   rounds_left: Int?,
-  // The windows that have had a round since their last summary. Every running check is in one.
+  // The windows that have had a round since their last summary.
   open_windows: Set<Moment> = Set(),
   is_stopping: Bool = false,
   was_signaled: Bool = false,
@@ -41,6 +41,8 @@ pub fn run(
   rounds: Int?,
   signals: SignalQueue,
 ) -> Ending {
+  proved require store.ledger.length == plan.window.duration
+
   var jobs = List<Job>()
   for group, settings in plan.groups {
     for name, check in settings.checks { jobs.push(Job { group, name, check }) }
@@ -64,9 +66,7 @@ pub fn run(
     if runner.wait(store.ledger, signals) is some(signal) { runner.handle(signal) }
   }
 
-  for window in runner.open_windows {
-    report.log_summary(runner.plan, store.ledger, window, Clock.now())
-  }
+  runner.summarize(edit store, runner.open_windows, Clock.now())
 
   Runner { pool, has_failed, was_signaled, .. } = take runner
   pool.close()
@@ -82,10 +82,8 @@ fn Runner.start_round(edit self, edit store: Store) {
   due = @schedule.take_due(clock.since(@began))
   if due.is_empty() { return }
 
-  // This only reads if the clock has been set back.
   started = Clock.now()
-  horizon = @plan.horizon(started)
-  @pool.watch_during(() => store.load_from(horizon)) catch e { return @give_up("{e}") }
+  if not @load(edit store, started) { return }
 
   var round = List<Launch>()
   for position in due {
@@ -112,6 +110,18 @@ fn Runner.start_round(edit self, edit store: Store) {
   }
 }
 
+// Loads the windows that count at this time, or else gives up and returns false. This only reads if
+// the clock has been set back.
+fn Runner.load(edit self, edit store: Store, now: Moment) -> Bool {
+  horizon = @plan.horizon(now)
+  @pool.watch_during(() => store.load_from(horizon)) catch e {
+    @give_up("{e}")
+    return false
+  }
+
+  true
+}
+
 // Exits that arrive during the save are recorded by the next call, so a busy runner saves in
 // batches.
 fn Runner.record_exits(edit self, edit store: Store) {
@@ -136,18 +146,22 @@ fn Runner.give_up(edit self, reason: LogLine) {
 
 // Summarizes each window that's over and whose checks have all ended.
 fn Runner.close_windows(edit self, edit store: Store) {
+  proved require store.ledger.length == @plan.window.duration
+
   now = Clock.now()
   closed = @open_windows.filter(window => time_to_close(store.ledger, window, now) <= 0s)
   if closed.is_empty() { return }
 
-  for window in closed {
-    report.log_summary(@plan, store.ledger, window, now)
-    @open_windows.swap_remove(window)
-  }
+  @summarize(edit store, closed, now)
+  for window in closed { @open_windows.swap_remove(window) }
+  store.unload_before(@plan.horizon(now))
+}
 
-  var oldest_needed = @plan.horizon(now)
-  for window in @open_windows { oldest_needed = min(oldest_needed, window) }
-  store.unload_before(oldest_needed)
+fn Runner.summarize(edit self, edit store: Store, windows: Set<Moment>, now: Moment) {
+  proved require store.ledger.length == @plan.window.duration
+
+  if not @load(edit store, now) { return }
+  for window in windows { report.log_summary(@plan, store.ledger, window, now) }
 }
 
 // While a window has a running check, only an exit can close it.

@@ -3,7 +3,9 @@
 import exec { Script }
 import tasks
 import unix { Process }
-import server/scenarios { move_clock, power_loss, run_command, set_disk_fault, start_command, wait }
+import server/scenarios {
+  move_clock, power_loss, read_file, run_command, set_disk_fault, start_command, wait, write_file,
+}
 import ./main
 
 with scenarios
@@ -240,6 +242,24 @@ test "a window is summarized once it's over and its checks have ended" {
   })
 }
 
+test "a long run's summaries still have the whole of each period once it unloads windows" {
+  with_checks([("broken", "1h", "5s"), ("silent", "1m", "5s")], () => {
+    plan = read_file("plan") else panic("the scene has a plan")
+    write_file("plan", plan.replace("50,", `50, "period": "2m", "burn_period": "4m",`))
+    log = run_command("run plan --data data --rounds 6").stderr
+
+    // The one bad event is in the period of two summaries, and in the burn period of four.
+    expect summaries(log).map(line => copy line.cut_text("burn=").1 else "") == [
+      "1.00x good=1 bad=1 allowance=1 remaining=0",
+      "0.67x good=1 bad=0 allowance=1 remaining=0",
+      "0.50x good=1 bad=0 allowance=1 remaining=1",
+      "0.40x good=1 bad=0 allowance=1 remaining=1",
+      "0.00x good=1 bad=0 allowance=1 remaining=1",
+      "0.00x good=1 bad=0 allowance=1 remaining=1",
+    ]
+  })
+}
+
 test "an overspent budget's summary is a warning" {
   with_checks([("broken", "1m", "5s")], () => {
     expect summaries(run_command("run plan --data data --rounds 1").stderr) == [
@@ -258,5 +278,20 @@ test "a clock that's set far ahead and then back loses no event" {
     expect runner.wait_for_exit(1m) == 0
     expect windows() == ["09:00 2 0 1 0 0"]
     expect rows(runner.stdout()) == ["site 50% 2 1 0 1 0 0.67x"]
+  })
+}
+
+test "the last figures have the whole period, though the clock was set back after the last round" {
+  with_checks([("slow", "1h", "1m")], () => {
+    // This is a few minutes older than the 30 days that are loaded at the start.
+    write_file("data/2027-01-30T08:55:00Z.json", `{"length":60,"groups":{"site":{"failed":4}}}`)
+    runner = start_command("run plan --data data --rounds 1")
+    wait(5s)
+    move_clock(-10m)
+    expect runner.wait_for_exit(1m) == 0
+    expect rows(runner.stdout()) == ["site 50% 0 4 0 2 -2 -"]
+    expect summaries(runner.stderr()) == [
+      "warn: window so far group=site window=09:00:00Z burn=- good=1 bad=0 allowance=2 remaining=-2",
+    ]
   })
 }

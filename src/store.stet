@@ -44,6 +44,8 @@ fn read_window(folder: Path, window: Moment, length: WindowLength) -> Map<Text, 
 // Reads the windows from `from` on, and changes no file. Unless a runner is alive, the checks that
 // are marked as running will never end, so they're read as the next runner will record them.
 pub fn read_ledger(folder: Path, length: WindowLength, from: Moment) -> Ledger {
+  claim if succeeds { result.length == length and result.loaded_from == from }
+
   lock: io.Lock? = io.lock("{folder}/", 0s, shared: true) catch io.Error { reason: :busy, .. } {
     none
   }
@@ -51,7 +53,7 @@ pub fn read_ledger(folder: Path, length: WindowLength, from: Moment) -> Ledger {
   // A runner may have been killed during a save, and a power cut mustn't undo what's reported.
   if lock is not none { io.sync(folder) }
 
-  var ledger = Ledger.new(length)
+  var ledger = Ledger.new(length, from)
   for window in list_windows(folder) {
     if window < from { continue }
     var tallies = read_window(folder, window, length)
@@ -64,16 +66,22 @@ pub fn read_ledger(folder: Path, length: WindowLength, from: Moment) -> Ledger {
   ledger
 }
 
-// The folder as its one runner has it. `ledger` has every window from `loaded_from` on.
+// The folder as its one runner has it.
 pub type Store {
   pub readonly ledger: Ledger,
   folder: Path,
   locks: (io.Lock, io.Lock),
-  loaded_from: Moment? = none,
   unsaved: Set<Moment> = Set(),
 }
 
+const end_of_time = Moment.epoch() + (1 << 59) * 1us
+
 pub fn Store.open(folder: Path, length: WindowLength) -> Store {
+  // No window passes for loaded until it has been read.
+  claim if succeeds {
+    every window: Moment { window <= result.ledger.loaded_from }
+  }
+
   io.make_folders(folder)
 
   // The first lock turns another runner away. The second tells reports that a runner is alive, and
@@ -83,18 +91,19 @@ pub fn Store.open(folder: Path, length: WindowLength) -> Store {
   }
 
   alive = io.lock("{folder}/")
-  Store { ledger: Ledger.new(length), folder, locks: (alone, alive) }
+  Store { ledger: Ledger.new(length, end_of_time), folder, locks: (alone, alive) }
 }
 
 // Reads the windows from `from` on that aren't in memory yet.
 pub fn Store.load_from(edit self, from: Moment) {
-  if @loaded_from is some(loaded) and loaded <= from { return }
+  claim if succeeds { @ledger.loaded_from <= from }
+
+  if @ledger.loaded_from <= from { return }
   for window in list_windows(@folder) {
-    if window < from or (@loaded_from is some(loaded) and loaded <= window) { continue }
-    @load(window)
+    if from <= window < @ledger.loaded_from { @load(window) }
   }
 
-  @loaded_from = from
+  @ledger.mark_loaded(from)
 }
 
 // This runner's own running checks are all in memory, so any in the file are a dead runner's.
@@ -116,19 +125,14 @@ fn Store.load(edit self, window: Moment) {
   }
 }
 
-// Frees the memory of the windows before `from`, in which no check may be running. Their files
-// stay.
+// Frees the memory of the windows before `from`, unless they're still needed. Their files stay.
 pub fn Store.unload_before(edit self, from: Moment) {
-  if @unsaved.any(window => window < from) { return }
-  if @loaded_from is some(loaded) and loaded < from {
-    @ledger.forget_before(from)
-    @loaded_from = from
-  }
+  if not @unsaved.any(window => window < from) { @ledger.forget_before(from) }
 }
 
 pub fn Store.begin(edit self, group: Str, started: Moment) -> Attempt {
   // Saving a window that wasn't loaded would erase what its file has.
-  require @loaded_from is some(loaded) and loaded <= @ledger.window_of(started)
+  require @ledger.loaded_from <= @ledger.window_of(started)
 
   @unsaved.add(@ledger.window_of(started))
   @ledger.begin(group, started)

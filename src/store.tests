@@ -85,3 +85,19 @@ test "a window is only unloaded once it's saved, and can be loaded again" {
   store.save()
   for second in [0, 60] { expect saved_tally(second) == Tally { good: 1, failed: 1 } }
 }
+
+test "unloading stops at a window that has a running check" {
+  var store = open_store()
+  store.record(0, :good)
+  hung = store.begin("search", at(60))
+  store.record(120, :good)
+  store.save() catch _ { panic("the disk works") }
+  store.unload_before(at(180))
+  expect store.ledger.windows("login") == [at(120)]
+
+  store.finish(take hung, :timed_out)
+  store.save()
+  store.unload_before(at(180))
+  expect store.ledger.windows("login").is_empty() and store.ledger.windows("search").is_empty()
+  expect read_ledger("data", 1m, at(0)).tally("search", at(60)) == Tally { timed_out: 1 }
+}
