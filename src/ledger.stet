@@ -72,13 +72,47 @@ pub fn Ledger.set(edit self, group: Str, window: Moment, tally: Tally) {
   windows[window] = tally
 }
 
+// Whether all that has changed is this group's running checks in the window of `started`.
+pub spec fn changes_running(
+  before: Ledger,
+  after: Ledger,
+  group: Str,
+  started: Moment,
+  change: Int,
+) -> Bool {
+  window = before.window_of(started)
+  was = before.tally(group, window)
+  now = after.tally(group, window)
+  now.running == was.running + change
+    and now == Tally { ..was, running: now.running }
+    and differ_only_at(after, before, group, window)
+}
+
+// Whether all that has changed is that one of this group's running checks, in the window of
+// `started`, has become an event with this outcome.
+pub spec fn adds_event(
+  before: Ledger,
+  after: Ledger,
+  group: Str,
+  started: Moment,
+  outcome: Outcome,
+) -> Bool {
+  window = before.window_of(started)
+  was = before.tally(group, window)
+  now = after.tally(group, window)
+  now.running == was.running - 1
+    and now.good == was.good + Int(outcome is :good)
+    and now.failed == was.failed + Int(outcome is :failed)
+    and now.timed_out == was.timed_out + Int(outcome is :timed_out)
+    and now.abandoned == was.abandoned + Int(outcome is :abandoned)
+    and now.bad() == was.bad() + Int(outcome is not :good)
+    and differ_only_at(after, before, group, window)
+}
+
 // Counts a check as running.
 pub fn Ledger.begin(edit self, group: Str, started: Moment) -> Attempt {
-  spec window = (old self).window_of(started)
-  spec before = (old self).tally(group, window)
   claim result.group == group and result.started == started
-  claim @tally(group, window) == Tally { ..before, running: before.running + 1 }
-  claim differ_only_at(self, old self, group, window)
+  claim changes_running(old self, self, group, started, 1)
 
   start = @window_of(started)
   var tally = @tally(group, start)
@@ -89,19 +123,7 @@ pub fn Ledger.begin(edit self, group: Str, started: Moment) -> Attempt {
 
 // Turns a running check into one event. It isn't told the time, so the end can't choose the window.
 pub fn Ledger.finish(edit self, take attempt: Attempt, outcome: Outcome) {
-  spec name = old attempt.group
-  spec window = (old self).window_of(old attempt.started)
-  spec before = (old self).tally(name, window)
-  claim @tally(name, window) == Tally {
-    running: before.running - 1,
-    good: before.good + u32(outcome is :good),
-    failed: before.failed + u32(outcome is :failed),
-    timed_out: before.timed_out + u32(outcome is :timed_out),
-    abandoned: before.abandoned + u32(outcome is :abandoned),
-  }
-
-  claim @tally(name, window).bad() == before.bad() + Int(outcome is not :good)
-  claim differ_only_at(self, old self, name, window)
+  claim adds_event(old self, self, old attempt.group, old attempt.started, outcome)
 
   Attempt { group, started } = take attempt
   start = @window_of(started)
@@ -119,11 +141,7 @@ pub fn Ledger.finish(edit self, take attempt: Attempt, outcome: Outcome) {
 
 // Takes back an attempt whose check was never started, so that it gives no event.
 pub fn Ledger.withdraw(edit self, take attempt: Attempt) {
-  spec name = old attempt.group
-  spec window = (old self).window_of(old attempt.started)
-  spec before = (old self).tally(name, window)
-  claim @tally(name, window) == Tally { ..before, running: before.running - 1 }
-  claim differ_only_at(self, old self, name, window)
+  claim changes_running(old self, self, old attempt.group, old attempt.started, -1)
 
   Attempt { group, started } = take attempt
   start = @window_of(started)
@@ -132,8 +150,15 @@ pub fn Ledger.withdraw(edit self, take attempt: Attempt) {
   @set(group, start, tally)
 }
 
+// Whether these are the ledger's tallies in this window. A group that's left out has no checks.
+pub spec fn Ledger.has_tallies(self, window: Moment, tallies: Map<Text, Tally>) -> Bool {
+  every group: Text { @tally(group, window) == (tallies.get(group) else Tally {}) }
+}
+
 // Returns the tally of each group that has one in this window.
 pub fn Ledger.tallies_in(self, window: Moment) -> Map<Text, Tally> {
+  claim @has_tallies(window, result)
+
   var tallies = Map<Text, Tally>()
   for group, windows in @groups {
     if windows.get(window) is some(tally) { tallies[group] = tally }

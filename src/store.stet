@@ -25,6 +25,8 @@ pub Problem is Shown {
 
 fn file_name(window: Moment) -> Text { "{time.Timestamp.of(window)}.json" }
 
+fn window_path(folder: Path, window: Moment) -> Path { "{folder}/{file_name(window)}" }
+
 // Returns the windows that have a file, and ignores any other name.
 fn list_windows(folder: Path) -> List<Moment> {
   io.list_names(folder).filter_map(name => {
@@ -34,11 +36,25 @@ fn list_windows(folder: Path) -> List<Moment> {
 }
 
 fn read_window(folder: Path, window: Moment, length: WindowLength) -> Map<Text, Tally> {
-  file = file_name(window)
-  contents = io.read("{folder}/{file}")
-  saved = json.decode_strict<SavedWindow>(contents) catch e { fail Problem.damaged(file, e) }
+  contents = io.read(window_path(folder, window))
+  saved = json.decode_strict<SavedWindow>(contents) catch e {
+    fail Problem.damaged(file_name(window), e)
+  }
+
   if saved.length != length { fail Problem.other_length(saved.length) }
   saved.groups
+}
+
+fn write_window(folder: Path, window: Moment, saved: SavedWindow) {
+  claim before io.save(path, contents, is_durable) {
+    path == window_path(folder, window)
+      and contents == (json.encode(saved) + "\n").bytes
+      and is_durable
+  }
+
+  claim if succeeds { io.save returned _ }
+
+  io.save(window_path(folder, window), json.encode(saved) + "\n")
 }
 
 // Reads the windows from `from` on, and changes no file. Unless a runner is alive, the checks that
@@ -71,8 +87,23 @@ pub type Store {
   pub readonly ledger: Ledger,
   folder: Path,
   locks: (io.Lock, io.Lock),
-  unsaved: Set<Moment> = Set(),
+  pub readonly unsaved: Set<Moment> = Set(),
 }
+  // Any change to a loaded window marks it as unsaved.
+  claim every method {
+    every group: Text, window: Moment {
+      if window >= max(@ledger.loaded_from, old @ledger.loaded_from) and not @unsaved.has(window) {
+        @ledger.tally(group, window) == (old @ledger).tally(group, window)
+      }
+    }
+  }
+
+  // It stays marked until it has been written.
+  claim every method {
+    every window in old @unsaved {
+      @unsaved.has(window) or write_window(_, window, _) returned _
+    }
+  }
 
 const end_of_time = Moment.epoch() + (1 << 59) * 1us
 
@@ -108,8 +139,15 @@ pub fn Store.load_from(edit self, from: Moment) {
 
 // This runner's own running checks are all in memory, so any in the file are a dead runner's.
 fn Store.load(edit self, window: Moment) {
+  proved require window < @ledger.loaded_from
+
   var tallies = read_window(@folder, window, @ledger.length)
   for group, edit tally in tallies {
+    invariant @ledger.loaded_from == old @ledger.loaded_from and @unsaved.has_all(old @unsaved)
+    invariant every name: Text, other: Moment {
+      other == window or @ledger.tally(name, other) == (old @ledger).tally(name, other)
+    }
+
     if tally.running > 0 {
       logging.log(
         :warn,
@@ -133,26 +171,43 @@ pub fn Store.unload_before(edit self, from: Moment) {
 pub fn Store.begin(edit self, group: Str, started: Moment) -> Attempt {
   // Saving a window that wasn't loaded would erase what its file has.
   require @ledger.loaded_from <= @ledger.window_of(started)
+  claim result.group == group and result.started == started
+  claim ledger.changes_running(old @ledger, @ledger, group, started, 1)
 
   @unsaved.add(@ledger.window_of(started))
   @ledger.begin(group, started)
 }
 
 pub fn Store.finish(edit self, take attempt: Attempt, outcome: Outcome) {
+  claim ledger.adds_event(old @ledger, @ledger, old attempt.group, old attempt.started, outcome)
+
   @unsaved.add(@ledger.window_of(attempt.started))
   @ledger.finish(take attempt, outcome)
 }
 
 pub fn Store.withdraw(edit self, take attempt: Attempt) {
+  claim ledger.changes_running(old @ledger, @ledger, old attempt.group, old attempt.started, -1)
+
   @unsaved.add(@ledger.window_of(attempt.started))
   @ledger.withdraw(take attempt)
 }
 
 // Makes every change durable. After a failure, the next call tries the rest again.
 pub fn Store.save(edit self) {
+  claim if succeeds { @unsaved.is_empty() }
+  claim identical(@ledger, old @ledger)
+  claim before write_window(folder, window, saved) {
+    folder == old @folder
+      and saved.length == old @ledger.length
+      and (old @ledger).has_tallies(window, saved.groups)
+  }
+
   for window in @unsaved.keys() {
-    saved = SavedWindow { length: @ledger.length, groups: @ledger.tallies_in(window) }
-    io.save("{@folder}/{file_name(window)}", json.encode(saved) + "\n")
+    write_window(@folder, window, SavedWindow {
+      length: @ledger.length,
+      groups: @ledger.tallies_in(window),
+    })
+
     @unsaved.swap_remove(window)
   }
 }
