@@ -5,7 +5,9 @@ import io
 import sockets
 import unix { Process }
 import ./backlog { Backlog }
+import ./ledger
 import ./plan { Plan }
+import ./pool
 import ./report
 import ./room { Room }
 import ./runner
@@ -31,6 +33,18 @@ type Rounds = Int where it >= 1
 Command is cli.Cli
 Run is cli.Cli { data as "--data FOLDER" }
 Report is cli.Cli { data as "--data FOLDER" }
+
+// The store's claims cover every way that a window is written, or comes to pass for loaded.
+claim never uses files except [
+  files.read,
+  store.read_ledger,
+  Store.open,
+  store.write_window,
+  pool.spawn,
+]
+
+claim never uses store.write_window except [Store.save]
+claim never uses ledger.Ledger.mark_loaded except [Store.load_from]
 
 fn open_file_limit() -> Int {
   if Process.resource_limit(:files) is :ok(limit, _) { limit } else { unix.unlimited }

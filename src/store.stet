@@ -36,6 +36,15 @@ fn list_windows(folder: Path) -> List<Moment> {
 }
 
 fn read_window(folder: Path, window: Moment, length: WindowLength) -> Map<Text, Tally> {
+  claim if succeeds {
+    any io.read(path, _) returned contents {
+      path == window_path(folder, window)
+        and json.decode_strict<SavedWindow>(contents) returns saved
+        and saved.length == length
+        and identical(saved.groups, result)
+    }
+  }
+
   contents = io.read(window_path(folder, window))
   saved = json.decode_strict<SavedWindow>(contents) catch e {
     fail Problem.damaged(file_name(window), e)
@@ -57,10 +66,67 @@ fn write_window(folder: Path, window: Moment, saved: SavedWindow) {
   io.save(window_path(folder, window), json.encode(saved) + "\n")
 }
 
+// Reads a window's file into the ledger, and returns the tallies as they were saved. If `is_dead`,
+// the runner that saved it has gone, so the checks that it left running are abandoned.
+fn load_window(
+  edit ledger: Ledger,
+  folder: Path,
+  window: Moment,
+  is_dead: Bool,
+) -> Map<Text, Tally> {
+  claim before read_window(path, start, length) {
+    path == folder and start == window and length == old ledger.length
+  }
+
+  claim if succeeds { last read_window returned saved and identical(saved, result) }
+  claim if succeeds {
+    every group, saved in result { is_loaded_as(saved, ledger.tally(group, window), is_dead) }
+  }
+
+  claim ledger.length == old ledger.length and ledger.loaded_from == old ledger.loaded_from
+  claim every group: Text, other: Moment {
+    other == window or ledger.tally(group, other) == (old ledger).tally(group, other)
+  }
+
+  tallies = read_window(folder, window, ledger.length)
+  for group, saved in tallies {
+    invariant ledger.length == old ledger.length and ledger.loaded_from == old ledger.loaded_from
+    invariant every name, tally in tallies {
+      _rest.has(name) or is_loaded_as(tally, ledger.tally(name, window), is_dead)
+    }
+
+    invariant every name: Text, other: Moment {
+      other == window or ledger.tally(name, other) == (old ledger).tally(name, other)
+    }
+
+    var tally = copy saved
+    if is_dead { tally.abandon_running() }
+    ledger.set(group, window, tally)
+  }
+
+  tallies
+}
+
+spec fn is_loaded_as(saved: Tally, loaded: Tally, is_dead: Bool) -> Bool {
+  if not is_dead { return loaded == saved }
+  loaded.running == 0 and loaded.good == saved.good and loaded.bad() == saved.bad() + saved.running
+}
+
+// Whether `load_window` has read each window from `from` on, and before `until`, that has a file.
+spec fn has_read_all(from: Moment, until: Moment?) -> Bool {
+  last list_windows returned windows and every window in windows {
+    window < from
+      or (until is some(end) and window >= end)
+      or load_window(_, _, window, _) returned _
+  }
+}
+
 // Reads the windows from `from` on, and changes no file. Unless a runner is alive, the checks that
 // are marked as running will never end, so they're read as the next runner will record them.
 pub fn read_ledger(folder: Path, length: WindowLength, from: Moment) -> Ledger {
   claim if succeeds { result.length == length and result.loaded_from == from }
+  claim if succeeds { has_read_all(from, none) }
+  claim never uses files except [files.read, io.lock, io.sync]
 
   lock: io.Lock? = io.lock("{folder}/", 0s, shared: true) catch io.Error { reason: :busy, .. } {
     none
@@ -71,11 +137,8 @@ pub fn read_ledger(folder: Path, length: WindowLength, from: Moment) -> Ledger {
 
   var ledger = Ledger.new(length, from)
   for window in list_windows(folder) {
-    if window < from { continue }
-    var tallies = read_window(folder, window, length)
-    for group, edit tally in tallies {
-      if lock is not none { tally.abandon_running() }
-      ledger.set(group, window, tally)
+    if window >= from {
+      _ = load_window(edit ledger, folder, window, is_dead: lock is not none)
     }
   }
 
@@ -128,6 +191,19 @@ pub fn Store.open(folder: Path, length: WindowLength) -> Store {
 // Reads the windows from `from` on that aren't in memory yet.
 pub fn Store.load_from(edit self, from: Moment) {
   claim if succeeds { @ledger.loaded_from <= from }
+  claim if succeeds and from < old @ledger.loaded_from {
+    has_read_all(from, old @ledger.loaded_from)
+  }
+
+  claim every group: Text, window: Moment {
+    window < old @ledger.loaded_from
+      or @ledger.tally(group, window) == (old @ledger).tally(group, window)
+  }
+
+  claim before load_window(_, folder, window, is_dead) {
+    // What's in memory may be newer than its file, and may have checks that really are running.
+    folder == old @folder and window < old @ledger.loaded_from and is_dead
+  }
 
   if @ledger.loaded_from <= from { return }
   for window in list_windows(@folder) {
@@ -141,30 +217,24 @@ pub fn Store.load_from(edit self, from: Moment) {
 fn Store.load(edit self, window: Moment) {
   proved require window < @ledger.loaded_from
 
-  var tallies = read_window(@folder, window, @ledger.length)
-  for group, edit tally in tallies {
-    invariant @ledger.loaded_from == old @ledger.loaded_from and @unsaved.has_all(old @unsaved)
-    invariant every name: Text, other: Moment {
-      other == window or @ledger.tally(name, other) == (old @ledger).tally(name, other)
-    }
-
-    if tally.running > 0 {
-      logging.log(
-        :warn,
-        "checks abandoned by an earlier run",
-        [("group", "{group}"), ("window", "{window}")],
-        [("count", Int(tally.running))],
-      )
-      tally.abandon_running()
-      @unsaved.add(window)
-    }
-
-    @ledger.set(group, window, tally)
+  for group, saved in load_window(edit @ledger, @folder, window, is_dead: true) {
+    if saved.running == 0 { continue }
+    logging.log(
+      :warn,
+      "checks abandoned by an earlier run",
+      [("group", "{group}"), ("window", "{window}")],
+      [("count", Int(saved.running))],
+    )
+    @unsaved.add(window)
   }
 }
 
 // Frees the memory of the windows before `from`, unless they're still needed. Their files stay.
 pub fn Store.unload_before(edit self, from: Moment) {
+  claim every window in old @unsaved {
+    window < old @ledger.loaded_from or window >= @ledger.loaded_from
+  }
+
   if not @unsaved.any(window => window < from) { @ledger.forget_before(from) }
 }
 
