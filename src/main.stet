@@ -46,6 +46,13 @@ claim never uses files except [
 claim never uses store.write_window except [Store.save]
 claim never uses ledger.Ledger.mark_loaded except [Store.load_from]
 
+// The runner's claims cover every way that a check is counted, started or ended.
+claim never uses Store.begin except [runner.count_round]
+claim never uses runner.count_round except [runner.Runner.start_round]
+claim never uses pool.Pool.start except [runner.Runner.start_round]
+claim never uses Store.withdraw except [runner.Runner.start_round]
+claim never uses Store.finish except [runner.record]
+
 fn open_file_limit() -> Int {
   if Process.resource_limit(:files) is :ok(limit, _) { limit } else { unix.unlimited }
 }

@@ -15,6 +15,24 @@ import ./store { Store }
 
 data Job { group: Text, name: Text, check: Check }
 
+// Whether the plan has this check, under this name and in this group.
+spec fn Job.is_in(self, plan: Plan) -> Bool {
+  plan.groups.get(@group) is some(group) and group.checks.get(@name) == @check
+}
+
+fn jobs_of(plan: Plan) -> List<Job> {
+  claim every job in result { job.is_in(plan) }
+  claim every group, settings in plan.groups {
+    every name, check in settings.checks { result.has(Job { group, name, check }) }
+  }
+
+  plan.groups.entry_list().flat_map(group => group.value.checks.map((name, check) => Job {
+    group: group.key,
+    name,
+    check,
+  }))
+}
+
 type Runner {
   plan: Plan,
   jobs: List<Job>,
@@ -28,6 +46,7 @@ type Runner {
   was_signaled: Bool = false,
   has_failed: Bool = false,
 }
+  claim every job in @jobs { job.is_in(@plan) }
 
 // `is_saved` is false if the data folder failed, which has been logged.
 pub data Ending { is_saved: Bool, was_signaled: Bool }
@@ -42,12 +61,9 @@ pub fn run(
   signals: SignalQueue,
 ) -> Ending {
   proved require store.ledger.length == plan.window.duration
+  claim if result.is_saved { store.unsaved.is_empty() }
 
-  var jobs = List<Job>()
-  for group, settings in plan.groups {
-    for name, check in settings.checks { jobs.push(Job { group, name, check }) }
-  }
-
+  jobs = jobs_of(plan)
   schedule = Schedule.new(jobs.map(job => Interval(job.check.interval.duration)))
   var runner = Runner {
     plan,
@@ -67,6 +83,7 @@ pub fn run(
   }
 
   runner.summarize(edit store, runner.open_windows, Clock.now())
+  runner.save(edit store)
 
   Runner { pool, has_failed, was_signaled, .. } = take runner
   pool.close()
@@ -79,22 +96,22 @@ fn Runner.start_round(edit self, edit store: Store) {
   claim before Pool.start(_, _) { last Store.save returned _ }
   claim if Pool.start called { Store.withdraw never called }
 
+  // It has the checks that are due, and all of them have a start time that the clock gave.
+  claim before Pool.start(_, round) {
+    last Schedule.take_due returned due
+      and any Clock.now returned started { is_round(round, old @jobs, due, started) }
+  }
+
+  // Each is counted once.
+  claim before Pool.start(_, round) { Store.begin.calls.size == round.size }
+
   due = @schedule.take_due(clock.since(@began))
   if due.is_empty() { return }
 
   started = Clock.now()
   if not @load(edit store, started) { return }
 
-  var round = List<Launch>()
-  for position in due {
-    job = @jobs[position]
-    round.push(Launch {
-      attempt: store.begin(job.group, started),
-      name: job.name,
-      check: job.check,
-      position,
-    })
-  }
+  round = count_round(edit store, @jobs, due, started)
 
   // The round is on the disk before any of it runs, so a crash can't hide a check.
   @pool.watch_during(() => store.save()) catch e {
@@ -108,6 +125,36 @@ fn Runner.start_round(edit self, edit store: Store) {
     @rounds_left = left - 1
     if left == 1 { @is_stopping = true }
   }
+}
+
+// Whether a round has the jobs at these positions, each with an attempt for its own group.
+spec fn is_round(round: [Launch], jobs: [Job], due: [Int], started: Moment) -> Bool {
+  round.size == due.size and every i, launch in round {
+    launch.position == due[i]
+      and launch.attempt.started == started
+      and jobs.get(due[i])
+        == Job { group: launch.attempt.group, name: launch.name, check: launch.check }
+  }
+}
+
+fn count_round(edit store: Store, jobs: [Job], due: [Int], started: Moment) -> List<Launch> {
+  claim is_round(result, jobs, due, started)
+  claim Store.begin.calls.size == due.size
+
+  var round = List<Launch>()
+  for at, position in due {
+    invariant is_round(round, jobs, due[..at], started) and Store.begin.calls.size == at
+
+    job = jobs[position]
+    round.push(Launch {
+      attempt: store.begin(job.group, started),
+      name: job.name,
+      check: job.check,
+      position,
+    })
+  }
+
+  round
 }
 
 // Loads the windows that count at this time, or else gives up and returns false. This only reads if
@@ -125,12 +172,27 @@ fn Runner.load(edit self, edit store: Store, now: Moment) -> Bool {
 // Exits that arrive during the save are recorded by the next call, so a busy runner saves in
 // batches.
 fn Runner.record_exits(edit self, edit store: Store) {
-  while @pool.next_ended() is some(ended) {
-    Ended { attempt, name, result } = take ended
-    log_if_bad(attempt, name, result)
-    store.finish(take attempt, pool.outcome_of(result.status))
-  }
+  claim store.unsaved.is_empty() or @has_failed
 
+  while @pool.next_ended() is some(ended) { record(edit store, take ended) }
+  @save(edit store)
+}
+
+fn record(edit store: Store, take ended: Ended) {
+  claim ledger.adds_event(
+    old store.ledger,
+    store.ledger,
+    old ended.attempt.group,
+    old ended.attempt.started,
+    pool.outcome_of(old ended.result.status),
+  )
+
+  Ended { attempt, name, result } = take ended
+  log_if_bad(attempt, name, result)
+  store.finish(take attempt, pool.outcome_of(result.status))
+}
+
+fn Runner.save(edit self, edit store: Store) {
   @pool.watch_during(() => store.save()) catch e { @give_up("{e}") }
 }
 
