@@ -32,6 +32,8 @@ const batch_size = 16
 // A check is killed without a grace period. The end of its errors is kept for the log.
 const stop_options = exec.StopOptions { grace: 0s, error_bytes: 300 }
 
+const no_room = exec.RunResult { status: :failed(:too_many) }
+
 // What starting a check's process takes. A check can overlap its own earlier run, so each run has a
 // new key.
 data Order { key: Int, position: Size, check: Check }
@@ -59,12 +61,19 @@ fn Processes.poll(edit self) {
     :exited(key, result) = event else continue
     Watched { position, deadline } = @watched.swap_remove(key) else panic("a process exits once")
     @room.leave(position)
+    @exits.push_back((key, judge(result, Clock.monotonic(), deadline)))
+  }
+}
 
-    // If the runner was suspended, this check may have overrun unseen.
-    is_late = result.status is :exited(0) and Clock.monotonic() > deadline
-    @exits.push_back(
-      (key, if is_late { exec.RunResult { ..result, status: :timed_out } } else { result })
-    )
+// If the runner was suspended, a check may have overrun unseen.
+fn judge(exit: exec.RunResult, seen: MonotonicTime, deadline: MonotonicTime) -> exec.RunResult {
+  claim (outcome_of(result.status) is :good) == (exit.status is :exited(0) and seen <= deadline)
+  claim result.status == exit.status or (exit.status is :exited(0) and result.status is :timed_out)
+
+  if exit.status is :exited(0) and seen > deadline {
+    exec.RunResult { ..exit, status: :timed_out }
+  } else {
+    exit
   }
 }
 
@@ -91,18 +100,44 @@ fn spawn(command: [Text]) -> exec.StartResult {
   })
 }
 
+// Whether this is the key of a running check that has this group, start time and command.
+spec fn Pool.holds(self, key: Int, group: Str, started: Moment, check: Check) -> Bool {
+  @running.get(key) is some(launch)
+    and launch.attempt.group == group
+    and launch.attempt.started == started
+    and launch.check == check
+}
+
+// Keeps a check until it ends, under a new key. Returns none if there's no room to start it.
+fn Pool.admit(edit self, take launch: Launch) -> Order? {
+  claim @holds(
+    old @next_key,
+    old launch.attempt.group,
+    old launch.attempt.started,
+    old launch.check,
+  )
+  claim if result is some(order) {
+    order == Order { key: old @next_key, position: old launch.position, check: old launch.check }
+  }
+
+  // A check that isn't running is always let in, and one that's turned away still ends.
+  claim if (old @processes.room.runs)[old launch.position] == 0 { result is not none }
+  claim if result is none { @processes.exits.last() == (old @next_key, no_room) }
+
+  order = Order { key: @next_key, position: launch.position, check: launch.check }
+  if @running.put(order.key, take launch) is not none { panic("each key is new") }
+  @next_key += 1
+  if @processes.room.enter(order.position) { return order }
+
+  @processes.exits.push_back((order.key, no_room))
+  none
+}
+
 // Starts all of the checks. One that can't be started ends at once, with the reason as its status.
 pub fn Pool.start(edit self, take round: List<Launch>) {
   var orders = List<Order>()
   for launch in take round {
-    order = Order { key: @next_key, position: launch.position, check: launch.check }
-    if @running.put(order.key, take launch) is not none { panic("each key is new") }
-    @next_key += 1
-    if @processes.room.enter(order.position) {
-      orders.push(order)
-    } else {
-      @processes.exits.push_back((order.key, exec.RunResult { status: :failed(:too_many) }))
-    }
+    if @admit(take launch) is some(order) { orders.push(order) }
   }
 
   for batch in orders.chunks(batch_size) {
@@ -118,6 +153,18 @@ pub fn Pool.wait_for_exit(edit self) {
 }
 
 pub fn Pool.next_ended(edit self) -> Ended? {
+  // The oldest exit ends the check that has its key, and no other.
+  claim (result is none) == (old @processes.exits).is_empty()
+  claim if result is some(ended) {
+    (old @processes.exits).first() is some((key, exit))
+      and ended.result == exit
+      and (old @running).get(key) is some(launch)
+      and launch.attempt.group == ended.attempt.group
+      and launch.attempt.started == ended.attempt.started
+      and not @running.has(key)
+      and @running.size == old @running.size - 1
+  }
+
   (key, result) = try @processes.exits.pop_front()
   Launch { attempt, name, .. } = @running.swap_remove(key) else panic("a process exits once")
   Ended { attempt, name, result }
