@@ -295,3 +295,18 @@ test "the last figures have the whole period, though the clock was set back afte
     ]
   })
 }
+
+test "a damaged window that comes into the period stops the run, and is left as it was" {
+  with_checks([("slow", "10s", "1m")], () => {
+    write_file("data/2027-01-30T08:55:00Z.json", "torn")
+    runner = start_command("run plan --data data")
+    wait(5s)
+    move_clock(-10m)
+    expect runner.wait_for_exit(1m) == 1 and Exec.calls.size == 1
+    expect runner.stderr().count("08:55:00Z.json is damaged") == 1
+    expect runner.stdout() == "" and summaries(runner.stderr()).is_empty()
+    expect read_file("data/2027-01-30T08:55:00Z.json") == "torn"
+    move_clock(10m)
+    expect windows() == ["09:00 1 0 0 0 0"]
+  })
+}

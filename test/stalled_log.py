@@ -32,26 +32,34 @@ def counts(table):
     return [[int(word) for word in row.split()[2:5]] for row in table.splitlines()[1:]]
 
 
-# Returns the runner once every check has ended and been saved, with its log still unread.
-def run_unread(data, log):
-    runner = subprocess.Popen(
-        [*command("run", data), "--rounds", "2"], stdout=subprocess.PIPE, stderr=log)
+def wait_for_report(runner, data, is_ready):
     deadline = time.monotonic() + 45
     while True:
         table = subprocess.run(command("report", data), capture_output=True).stdout
-        if counts(table) == EXPECTED:
-            return runner
+        if is_ready(counts(table)):
+            return
         if time.monotonic() > deadline:
             runner.kill()
             raise AssertionError(f"{data}: the checks didn't end as expected: {table}")
         time.sleep(0.2)
 
 
-def expect_exit(runner):
+# Returns the runner once every check has ended and been saved, with its log still unread.
+def run_unread(data, log):
+    runner = subprocess.Popen([*command("run", data), "--rounds", "2"], stdout=subprocess.PIPE, stderr=log)
+    wait_for_report(runner, data, lambda groups: groups == EXPECTED)
+    return runner
+
+
+def exit_code(runner):
     try:
-        assert runner.wait(30) == 0
+        return runner.wait(30)
     finally:
         runner.kill()
+
+
+def expect_exit(runner):
+    assert exit_code(runner) == 0
     assert counts(runner.stdout.read()) == EXPECTED
     assert not os.path.exists("overran")
 
@@ -75,7 +83,13 @@ assert runner.poll() is None, "the log never stalled"
 runner.send_signal(signal.SIGTERM)
 expect_exit(runner)
 
-# Nor does one that has gone.
+# One signal is enough if it comes mid-run too.
+runner = subprocess.Popen(command("run", "signaled"), stdout=subprocess.DEVNULL, stderr=subprocess.PIPE)
+wait_for_report(runner, "signaled", lambda groups: groups and groups[0][1] >= 300)
+runner.send_signal(signal.SIGTERM)
+assert exit_code(runner) == 0
+
+# A reader that has gone changes nothing.
 read_end, write_end = os.pipe()
 os.close(read_end)
 expect_exit(run_unread("closed", write_end))
