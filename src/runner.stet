@@ -216,7 +216,14 @@ fn Runner.close_windows(edit self, edit store: Store) {
 
   @summarize(edit store, closed, now)
   for window in closed { @open_windows.swap_remove(window) }
-  store.unload_before(@plan.horizon(now))
+  unload_expired(edit store, @plan, now)
+}
+
+fn unload_expired(edit store: Store, plan: Plan, now: Moment) {
+  proved require store.ledger.length == plan.window.duration
+  claim if plan.is_covered_by(old store.ledger, now) { plan.is_covered_by(store.ledger, now) }
+
+  store.unload_before(plan.horizon(now))
 }
 
 fn Runner.summarize(edit self, edit store: Store, windows: Set<Moment>, now: Moment) {
