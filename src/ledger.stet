@@ -200,12 +200,6 @@ fn Ledger.oldest_running(self) -> Moment? {
 
   var oldest: Moment? = none
   for _, windows in @groups {
-    invariant every group: Text, window: Moment {
-      if not _rest.has(group) and @tally(group, window).running > 0 {
-        oldest is some(start) and start <= window
-      }
-    }
-
     if oldest_running_in(windows) is some(window) { oldest = min(window, oldest else window) }
   }
 

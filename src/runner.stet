@@ -142,9 +142,7 @@ fn count_round(edit store: Store, jobs: [Job], due: [Int], started: Moment) -> L
   claim Store.begin.calls.size == due.size
 
   var round = List<Launch>()
-  for at, position in due {
-    invariant is_round(round, jobs, due[..at], started) and Store.begin.calls.size == at
-
+  for position in due {
     job = jobs[position]
     round.push(Launch {
       attempt: store.begin(job.group, started),

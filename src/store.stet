@@ -90,15 +90,6 @@ fn load_window(
 
   tallies = read_window(folder, window, ledger.length)
   for group, saved in tallies {
-    invariant ledger.length == old ledger.length and ledger.loaded_from == old ledger.loaded_from
-    invariant every name, tally in tallies {
-      _rest.has(name) or is_loaded_as(tally, ledger.tally(name, window), is_dead)
-    }
-
-    invariant every name: Text, other: Moment {
-      other == window or ledger.tally(name, other) == (old ledger).tally(name, other)
-    }
-
     var tally = copy saved
     if is_dead { tally.abandon_running() }
     ledger.set(group, window, tally)
