@@ -49,6 +49,9 @@ pub fn Ledger.new(length: WindowLength, loaded_from: Moment) -> Ledger {
 pub fn Ledger.window_of(self, moment: Moment) -> Moment {
   claim result <= moment and moment - result < @length
 
+  // Before 1970, a long enough window would start earlier than the first Moment.
+  claim if moment >= Moment.epoch() { result.micros() % @length.micros() == 0 }
+
   moment.round_down(@length)
 }
 
