@@ -12,7 +12,9 @@
 - **What if the limit on open files is too low for the plan?** Here `run` refuses to start, and names
   the limit that it needs. Under 1,024 that's any plan of over 240 checks, even one whose checks are
   so quick that they'd usually fit. Running it anyway would count healthy checks as bad once enough
-  others were slow.
+  others were slow. If the plan fits but hung checks have taken every spare place, a check whose own
+  last run is still going can't be started again, and that's a bad event. It's the one case in which
+  the limit on files lets a hang cost another check an event, against rule 7.
 
 ## Rules that must always hold
 1. Every check that starts gives exactly one event, good or bad.
@@ -23,6 +25,7 @@
    more than the allowance.
 6. A group that has missed its objective is never shown as within its budget.
 7. A check that hangs doesn't keep any other from starting or from being timed.
+8. A log that nobody reads doesn't keep any check from starting, being timed or being saved.
 
 ## Other rules
 - Every check runs when the runner starts, and then at each multiple of its interval. Missed turns
@@ -54,4 +57,5 @@
 - If a save fails, the runner starts nothing more, waits for the running checks, tries again as they
   end, and exits with 1.
 - A data folder has one runner at a time. A plan is refused if the period's saved windows have another
-  length or one is damaged. The plan is read once, at the start.
+  length or one is damaged. If the clock is set back to such a window, the run ends as after a failed
+  save, with no summaries that would need it. The plan is read once, at the start.
