@@ -1,0 +1,53 @@
+#!/usr/bin/env python3
+# Runs checks whose programs can't be loaded, as on a mount that has hung. A lease on a file plays
+# that mount: whoever opens the file waits for 45 s.
+import fcntl
+import json
+import os
+import signal
+import subprocess
+import sys
+
+signal.signal(signal.SIGIO, signal.SIG_IGN)  # This asks for the lease back.
+
+
+def write_program(path, text):
+    with open(path, "w") as file:
+        file.write(text)
+    os.chmod(path, 0o755)
+
+
+def make_stuck(path):
+    try:
+        fcntl.fcntl(os.open(path, os.O_RDONLY), fcntl.F_SETLEASE, fcntl.F_WRLCK)
+    except OSError as error:
+        with open(os.environ["SKIP_FILE"], "w") as file:
+            file.write(f"this disk has no leases: {error}")
+        sys.exit(0)
+
+
+# Runs one round of (command, timeout) pairs, each in a group of its own. Returns each one's good,
+# failed, timed-out, abandoned and running counts.
+def run_round(data, checks):
+    groups = {
+        f"g{n}": {"objective": 50, "checks": {"c": {"command": command, "interval": "1h", "timeout": timeout}}}
+        for n, (command, timeout) in enumerate(checks)}
+    with open("plan.json", "w") as plan:
+        json.dump({"groups": groups}, plan)
+
+    def budget(verb, *options):
+        return subprocess.run(
+            [os.environ["PROGRAM"], verb, "plan.json", "--data", data, *options],
+            capture_output=True, text=True, check=True, timeout=60).stdout
+
+    budget("run", "--rounds", "1")
+    return [" ".join(row.split()[2:]) for row in budget("report", "--windows").splitlines()[1:]]
+
+
+GOOD, TIMED_OUT = "1 0 0 0 0", "0 0 1 0 0"
+
+write_program("stuck", "#!/bin/sh\n")
+make_stuck("stuck")
+counts = run_round("data", [(["./stuck"], "1s"), (["true"], "15s"), (["sh", "-c", "sleep 15; touch overran"], "1s")])
+assert counts == [TIMED_OUT, GOOD, TIMED_OUT], counts
+assert not os.path.exists("overran")
