@@ -4,6 +4,7 @@
 import fcntl
 import json
 import os
+import random
 import signal
 import subprocess
 import sys
@@ -44,10 +45,33 @@ def run_round(data, checks):
     return [" ".join(row.split()[2:]) for row in budget("report", "--windows").splitlines()[1:]]
 
 
-GOOD, TIMED_OUT = "1 0 0 0 0", "0 0 1 0 0"
+GOOD, FAILED, TIMED_OUT = "1 0 0 0 0", "0 1 0 0 0", "0 0 1 0 0"
 
 write_program("stuck", "#!/bin/sh\n")
 make_stuck("stuck")
 counts = run_round("data", [(["./stuck"], "1s"), (["true"], "15s"), (["sh", "-c", "sleep 15; touch overran"], "1s")])
 assert counts == [TIMED_OUT, GOOD, TIMED_OUT], counts
 assert not os.path.exists("overran")
+
+# However many checks hang, at whichever step and wherever they are in the round, each check's event
+# depends on that check alone.
+os.mkdir("bin")
+os.environ["PATH"] += ":" + os.path.abspath("bin")
+write_program("bin/stuck-in-path", "#!/bin/sh\n")
+make_stuck("bin/stuck-in-path")
+write_program("stuck-interpreter", "#!./stuck\n")
+KINDS = [
+    (["./stuck"], "1s", TIMED_OUT),
+    (["stuck-in-path"], "1s", TIMED_OUT),
+    (["./stuck-interpreter"], "1s", TIMED_OUT),
+    (["cat", "stuck"], "1s", TIMED_OUT),
+    (["sh", "-c", "sleep 15; touch overran"], "1s", TIMED_OUT),
+    (["./missing"], "15s", FAILED),
+    (["false"], "15s", FAILED),
+    (["true"], "15s", GOOD),
+]
+for size in [5, 20, 100]:
+    drawn = random.Random(size).choices(KINDS, k=size)
+    counts = run_round(f"data{size}", [(command, timeout) for command, timeout, _ in drawn])
+    assert counts == [event for _, _, event in drawn], list(zip(drawn, counts))
+    assert not os.path.exists("overran")
