@@ -34,7 +34,10 @@
   in a round of hundreds can be a fraction of a second later.
 - A round is saved before it starts. So after a crash, a check that was about to start, or had only
   just ended, counts as abandoned too.
-- A check that can't be started is one bad event, even if the cause is the runner's machine.
+- A check that can't be started is one bad event, even if the cause is the runner's machine. If the
+  cause is its program, it's logged as exiting with 127, with the reason as its errors.
+- Finding and loading a check's program counts toward its timeout. Its process begins as
+  `budget launch`, a copy of the runner, so `run` needs Linux's /proc.
 - Each running check needs two processes and four open files, and the runner keeps 64 files for itself.
   `run` refuses a plan unless the hard limit has room for one run of every check. A run that overlaps
   its check's earlier one needs a spare place beyond those, and can't be started without one.

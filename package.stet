@@ -5,4 +5,4 @@ limits src/main.stet
   may read args
   may edit $--data
   may run anything
-  only src/pool may use exec.any_program
+  only src/launcher may use exec.any_program

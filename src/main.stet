@@ -5,8 +5,9 @@ import io
 import sockets
 import unix { Process }
 import ./backlog { Backlog }
+import ./launcher
 import ./ledger
-import ./plan { Plan }
+import ./plan { Plan, Words }
 import ./pool
 import ./report
 import ./room { Room }
@@ -17,6 +18,7 @@ import ./store { Store }
 type Command =
   | run(plan: cli.File, Run)        // run the checks until stopped
   | report(plan: cli.File, Report)  // print each group's budget
+  | launch(command: Words)          // become one check's program (run uses this)
 
 data Run {
   data: cli.File,   // the folder to keep the windows in
@@ -40,7 +42,8 @@ claim never uses files except [
   store.read_ledger,
   Store.open,
   store.write_window,
-  pool.spawn,
+  launcher.start,
+  launcher.become,
 ]
 
 claim never uses store.write_window except [Store.save]
@@ -97,19 +100,16 @@ fn print_report(checks: Plan, options: Report) -> u8 {
   0
 }
 
+fn with_plan<E: Shown>(file: cli.File, work: fn(Plan) -> u8 fails E) -> u8 {
+  checks = plan.parse(io.read(file.path())) catch e { return io.report(2, "budget: bad plan: {e}") }
+  work(checks) catch e { io.report(1, "budget: {e}") }
+}
+
 fn main() -> u8 {
   command = cli.read<Command>("budget") catch e { return cli.report(e) }
-  file = match command {
-    :run(file, _) | :report(file, _) => file
-  }
-
-  checks = plan.parse(io.read(file.path())) catch e { return io.report(2, "budget: bad plan: {e}") }
-  {
-    match command {
-      :run(_, options) => run_checks(checks, options)
-      :report(_, options) => print_report(checks, options)
-    }
-  } catch e {
-    io.report(1, "budget: {e}")
+  match command {
+    :run(file, options) => with_plan(file, checks => run_checks(checks, options))
+    :report(file, options) => with_plan(file, checks => print_report(checks, options))
+    :launch(words) => launcher.become(words)
   }
 }

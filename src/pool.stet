@@ -2,6 +2,7 @@
 import children { Children }
 import exec
 import tasks
+import ./launcher
 import ./ledger { Attempt, Outcome }
 import ./plan { Check }
 import ./room { Room }
@@ -92,14 +93,6 @@ pub fn Pool.watch_during<R, E>(edit self, work: fn() -> R fails E) -> R fails E 
   })
 }
 
-// In a tree, whatever a check starts is killed with it, even if the runner itself is killed.
-fn spawn(command: [Text]) -> exec.StartResult {
-  exec.start(exec.any_program(command[0], command[1..]), exec.Start {
-    error: :pipe,
-    group: :tree(0s),
-  })
-}
-
 // Whether this is the key of a running check that has this group, start time and command.
 spec fn Pool.holds(self, key: Int, group: Str, started: Moment, check: Check) -> Bool {
   @running.get(key) is some(launch)
@@ -142,7 +135,7 @@ pub fn Pool.start(edit self, take round: List<Launch>) {
 
   for batch in orders.chunks(batch_size) {
     began = Clock.monotonic()
-    results = @watch_during(() => tasks.map(batch, order => spawn(order.check.command)))
+    results = @watch_during(() => tasks.map(batch, order => launcher.start(order.check.command)))
     for i, started in take results { @processes.add(batch[i], started, began) }
   }
 }

@@ -4,9 +4,15 @@ import ./plan { Span }
 
 fn programs() -> FakeExec {
   var fake = FakeExec.new()
-  fake.register("silent", Script {})
-  fake.register("broken", Script { code: 7, steps: [:sleep(1s), :stderr("no route")] })
-  fake.register("late", Script { steps: [:sleep(6s)], ignores_signals: true })
+  fake.register(launcher.own_program, Script {}, ["silent"])
+  fake.register(
+    launcher.own_program,
+    Script { code: 7, steps: [:sleep(1s), :stderr("no route")] },
+    ["broken"],
+  )
+  fake.register(launcher.own_program, Script { steps: [:sleep(6s)], ignores_signals: true }, [
+    "late",
+  ])
   fake
 }
 
@@ -50,7 +56,7 @@ test "each check ends once, and one that hangs holds up no other" {
   expect Exec.signals == [:kill]
 }
 
-test "a program that's missing is a failure" {
+test "a process that can't be started is a failure" {
   expect run_round(["missing"], _ => {}) == [("missing", :failed)]
 }
 

@@ -6,11 +6,13 @@ import unix { Process }
 import server/scenarios {
   move_clock, power_loss, read_file, run_command, set_disk_fault, start_command, wait, write_file,
 }
+import ./launcher { own_program }
 import ./main
 
 with scenarios
 
-// A check is a program of the same name, with an interval and a timeout.
+// A check is a program of the same name, with an interval and a timeout. Its script plays the
+// launcher too. One with no script gets the real launcher, which finds no such program.
 fn with_checks(checks: [(Str, Str, Str)], scene: fn()) {
   entries = checks.map(
     ((
@@ -21,14 +23,19 @@ fn with_checks(checks: [(Str, Str, Str)], scene: fn()) {
   )
   text =
     `{"window": "1m", "groups": {"site": {"objective": 50, "checks": {` + entries.join(",") + "}}}}"
-  scenarios.run(main.main, autostart: false, files: [("plan", text)], () => {
-    Exec.only_scripts = true
-    Exec.register("silent", Script {})
-    Exec.register("slow", Script { steps: [:sleep(20s)] })
-    Exec.register("broken", Script { code: 7, steps: [:stderr("no route\n")] })
-    Exec.register("hung", Script { steps: [:sleep(24h)], ignores_signals: true })
-    scene()
-  })
+  scenarios.run(
+    main.main,
+    autostart: false,
+    files: [("plan", text)],
+    other_programs: _ => main.main(),
+    () => {
+      Exec.register(own_program, Script {}, ["silent"])
+      Exec.register(own_program, Script { steps: [:sleep(20s)] }, ["slow"])
+      Exec.register(own_program, Script { code: 7, steps: [:stderr("no route\n")] }, ["broken"])
+      Exec.register(own_program, Script { steps: [:sleep(24h)], ignores_signals: true }, ["hung"])
+      scene()
+    },
+  )
 }
 
 // A table's rows, without its heading or its padding.
@@ -50,7 +57,8 @@ test "each exit is one event, and the bad ones are logged" {
     expect windows() == ["09:00 3 3 0 0 0"]
     expect result.stderr.count(`warn: check exited with 7 group="site" check="broken"`) == 2
     expect result.stderr.count(`stderr="no route"`) == 2
-    expect result.stderr.count("warn: check couldn't start: no such file") == 1
+    expect result.stderr.count(`warn: check exited with 127 group="site" check="missing"`) == 1
+    expect result.stderr.count(`stderr="couldn't start: no such file or folder"`) == 1
     expect not result.stderr.contains("silent")
   })
 }

@@ -3,6 +3,7 @@
 import exec { Script }
 import random { Rng }
 import server/scenarios { power_loss, read_file, run_command, start_command, wait }
+import ./launcher { own_program }
 import ./main
 
 with scenarios
@@ -47,7 +48,8 @@ fn draw_plan(edit rng: Rng, stop_at: Int) -> (Text, List<Run>) {
         }
 
         runs.push(run)
-        Exec.register_once(program, Script { code: run.code, steps: [:sleep(run.takes * 1ms)] })
+        script = Script { code: run.code, steps: [:sleep(run.takes * 1ms)] }
+        Exec.register_once(own_program, script, [program])
       }
     }
 

@@ -50,6 +50,23 @@ grep -q 'check exited with 7 .* stderr="no route"' log
 grep -q 'check died of signal 9' log
 is_gone "$(cat pid)" 2> /dev/null
 
+# A check gets its words as they are, even those that look like the runner's own options.
+printf '#!/bin/sh\nprintf "[%%s]" "$@" > words\n' > show
+: > empty
+chmod +x ./show empty
+rm -rf data
+cat > plan.json <<'END'
+{"groups": {"site": {"objective": 50, "checks": {
+  "words": {"command": ["./show", "--data", ".", "--", "--help", "", "a b"], "interval": "1h", "timeout": "30s"},
+  "option": {"command": ["--help"], "interval": "1h", "timeout": "30s"},
+  "empty": {"command": ["./empty"], "interval": "1h", "timeout": "30s"}}}}}
+END
+"$PROGRAM" run plan.json --data data --rounds 1 > out 2> log
+expect_window '1 2 0 0 0'
+[ "$(cat words)" = '[--data][.][--][--help][][a b]' ]
+grep -q "option.* stderr=\"couldn't start: no such file" log
+grep -q "empty.* stderr=\"couldn't start: it isn't a program" log
+
 # SIGTERM lets a running check finish.
 write_plan 'echo $$ > pid; until [ -e go ]; do sleep 0.1; done' 60s
 start_runner
