@@ -140,6 +140,19 @@ test "a slow disk doesn't let a check overrun its timeout" {
   })
 }
 
+test "a data folder that hangs doesn't keep checks from being timed" {
+  with_checks([("broken", "1h", "5s"), ("slow", "1h", "25s"), ("hung", "1h", "10s")], () => {
+    Exec.register(own_program, Script { code: 7, steps: [:sleep(2s)] }, ["broken"])
+    runner = start_command("run plan --data data --rounds 1")
+    wait(1s)
+    set_disk_fault(:stalled("data"))
+    wait(40s)
+    expect Exec.signals == [:kill]
+    set_disk_fault(:ok)
+    expect runner.wait_for_exit(1m) == 0 and windows() == ["09:00 1 1 1 0 0"]
+  })
+}
+
 test "a signal mid-round starts nothing more, and lets the running checks end" {
   with_checks([("slow", "10s", "1m"), ("hung", "10s", "30s")], () => {
     runner = start_command("run plan --data data")
