@@ -153,6 +153,32 @@ test "a data folder that hangs doesn't keep checks from being timed" {
   })
 }
 
+test "whichever file hangs, and at whatever step, each running check gets the event that it earned" {
+  with_checks([("slow", "1h", "25s"), ("hung", "1h", "10s"), ("silent", "4s", "5s")], () => {
+    // Setting the clock back makes the next round list the folder and read this window.
+    earlier = "data/2027-01-30T08:55:00Z.json"
+    write_file(earlier, `{"length":60,"groups":{}}`)
+    Exec.register(own_program, Script { steps: [:sleep(2s)] }, ["silent"])
+    runner = start_command("run plan --data data")
+    wait(each(1s, 3s, 5s, 7s))
+    set_disk_fault(
+      :stalled(each("data", "data/2027-03-01T09:00:00Z.json", earlier)),
+      optional: true,
+    )
+    shift = each(0m, 10m)
+    move_clock(-shift)
+    wait(40s)
+    expect Exec.signals == [:kill]
+
+    runner.signal(:term)
+    set_disk_fault(:ok)
+    expect runner.wait_for_exit(1m) == 0
+    move_clock(shift)
+    expect rows(run_command("report plan --data data").stdout)[0]
+      .starts_with("site 50% {Exec.calls.size - 1} 1 0 ")
+  })
+}
+
 test "a signal mid-round starts nothing more, and lets the running checks end" {
   with_checks([("slow", "10s", "1m"), ("hung", "10s", "30s")], () => {
     runner = start_command("run plan --data data")
