@@ -59,6 +59,8 @@
   warning if the budget is overspent. A window that's still open at exit is logged as "so far".
 - If a save fails, the runner starts nothing more, waits for the running checks, tries again as they
   end, and exits with 1.
+- While the data folder hangs, the running checks are still timed, but no round starts and signals
+  wait. A call that gives up, as a read does after 30 s, ends the run as a failed save does.
 - A data folder has one runner at a time. A plan is refused if the period's saved windows have another
   length or one is damaged. If the clock is set back to such a window, the run ends as after a failed
   save, with no summaries that would need it. The plan is read once, at the start.

@@ -167,7 +167,7 @@ test "whichever file hangs, and at whatever step, each running check gets the ev
     )
     shift = each(0m, 10m)
     move_clock(-shift)
-    wait(40s)
+    wait(28s)  // This outlasts the checks' timeouts, but not a read's.
     expect Exec.signals == [:kill]
 
     runner.signal(:term)
@@ -176,6 +176,21 @@ test "whichever file hangs, and at whatever step, each running check gets the ev
     move_clock(shift)
     expect rows(run_command("report plan --data data").stdout)[0]
       .starts_with("site 50% {Exec.calls.size - 1} 1 0 ")
+  })
+}
+
+test "a read that hangs for 30 s stops the run, and costs the running checks nothing" {
+  with_checks([("slow", "1h", "25s"), ("hung", "1h", "10s"), ("silent", "4s", "5s")], () => {
+    write_file("data/2027-01-30T08:55:00Z.json", `{"length":60,"groups":{}}`)
+    runner = start_command("run plan --data data")
+    wait(1s)
+    set_disk_fault(:stalled("data/2027-01-30T08:55:00Z.json"))
+    move_clock(-10m)
+    wait(40s)
+    set_disk_fault(:ok)
+    expect runner.wait_for_exit(1m) == 1 and runner.stderr().contains("the data folder failed")
+    move_clock(10m)
+    expect windows() == ["09:00 2 0 1 0 0"]
   })
 }
 

@@ -1,6 +1,8 @@
 // Keeps the ledger in a folder, with one file for each window. A check's start and its end change
 // the same file, which is replaced whole. So after a crash, each check is either running or one
-// event.
+// event. Once checks may be running, each call on a file is made `without_blocking`, so that a disk
+// that hangs doesn't stop them from being timed.
+import cores
 import io
 import json { Json }
 import logging
@@ -29,7 +31,7 @@ fn window_path(folder: Path, window: Moment) -> Path { "{folder}/{file_name(wind
 
 // Returns the windows that have a file, and ignores any other name.
 fn list_windows(folder: Path) -> List<Moment> {
-  io.list_names(folder).filter_map(name => {
+  cores.without_blocking(() => io.list_names(folder)).filter_map(name => {
     window = try time.parse(try name.strip_suffix(".json"))
     if file_name(window) == name { window } else { none }
   })
@@ -45,7 +47,7 @@ fn read_window(folder: Path, window: Moment, length: WindowLength) -> Map<Text, 
     }
   }
 
-  contents = io.read(window_path(folder, window))
+  contents = cores.without_blocking(() => io.read(window_path(folder, window)))
   saved = json.decode_strict<SavedWindow>(contents) catch e {
     fail Problem.damaged(file_name(window), e)
   }
@@ -63,7 +65,7 @@ fn write_window(folder: Path, window: Moment, saved: SavedWindow) {
 
   claim if succeeds { io.save returned _ }
 
-  io.save(window_path(folder, window), json.encode(saved) + "\n")
+  cores.without_blocking(() => io.save(window_path(folder, window), json.encode(saved) + "\n"))
 }
 
 // Reads a window's file into the ledger, and returns the tallies as they were saved. If `is_dead`,
