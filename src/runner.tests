@@ -1,6 +1,7 @@
 // These tests run the real main with fake checks, on a simulated machine whose clock starts just
 // after 09:00.
 import exec { Script }
+import io
 import tasks
 import unix { Process }
 import server/scenarios {
@@ -237,6 +238,18 @@ test "of two runners started together one runs, and reports beside it count each
     expect [results[0].exit_code, results[2].exit_code].sorted() == [0, 1]
     expect rows(results[1].stdout)[0] is "site 50% 1 1 0 1 0 1.00x" | "site 50% 1 1 2 1 0 1.00x"
     expect windows() == ["09:00 2 0 2 0 0"]
+  })
+}
+
+test "a runner whose folder was removed doesn't overwrite the next runner's events" {
+  with_checks([("broken", "10s", "5s")], () => {
+    first = start_command("run plan --data data --rounds 5")
+    wait(1s)
+    io.remove_tree("data")
+    expect run_command("run plan --data data --rounds 2").exit_code == 0
+    code = first.wait_for_exit(1m)
+    expect windows() == ["09:00 0 2 0 0 0"]
+    expect code == 1 and first.stderr().contains("isn't the one that this runner locked")
   })
 }
 
