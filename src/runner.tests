@@ -253,6 +253,35 @@ test "a runner whose folder was removed doesn't overwrite the next runner's even
   })
 }
 
+test "however and whenever its folder is replaced, a runner writes only to the one that it locked" {
+  with_checks([("slow", "30s", "1m")], () => {
+    runner = start_command("run plan --data data")
+
+    // The next save is an exit's, a round's, or the first of a new window.
+    wait(each(5s, 25s, 55s))
+    started = Exec.calls.size
+    io.rename("data", "moved")
+    if each(true, false) { io.make_folders("data") } else { copy_folder("moved", "data") }
+    if each(true, false) {
+      expect run_command("run plan --data data --rounds 1").exit_code == 0
+    }
+
+    before = windows()
+    calls = Exec.calls.size
+    expect runner.wait_for_exit(1m) == 1
+    expect windows() == before and Exec.calls.size == calls
+
+    io.remove_tree("data")
+    io.rename("moved", "data")
+    expect event_count() == started
+  })
+}
+
+fn copy_folder(from: Path, to: Path) {
+  io.make_folders(to)
+  for name in io.list_names(from) { io.copy_file("{from}/{name}", "{to}/{name}") }
+}
+
 // The number of events in all windows, none of which may have a check that's still running.
 fn event_count() -> Int {
   windows().sum(row => {
