@@ -61,6 +61,7 @@
   end, and exits with 1.
 - While the data folder hangs, the running checks are still timed, but no round starts and signals
   wait. A call that gives up, as a read does after 30 s, ends the run as a failed save does.
-- A data folder has one runner at a time. A plan is refused if the period's saved windows have another
-  length or one is damaged. If the clock is set back to such a window, the run ends as after a failed
-  save, with no summaries that would need it. The plan is read once, at the start.
+- A data folder has one runner at a time. If it's moved, removed or replaced, that runner's saves fail.
+- A plan is refused if the period's saved windows have another length or one is damaged. If the clock
+  is set back to such a window, the run ends as after a failed save, with no summaries that would need
+  it. The plan is read once, at the start.

@@ -262,14 +262,14 @@ test "however and whenever its folder is replaced, a runner writes only to the o
     started = Exec.calls.size
     io.rename("data", "moved")
     if each(true, false) { io.make_folders("data") } else { copy_folder("moved", "data") }
-    if each(true, false) {
+    has_second = each(true, false)
+    if has_second {
       expect run_command("run plan --data data --rounds 1").exit_code == 0
     }
 
     before = windows()
-    calls = Exec.calls.size
     expect runner.wait_for_exit(1m) == 1
-    expect windows() == before and Exec.calls.size == calls
+    expect windows() == before and Exec.calls.size == started + Int(has_second)
 
     io.remove_tree("data")
     io.rename("moved", "data")

@@ -3,6 +3,7 @@
 // event. Once checks may be running, each call on a file is made `without_blocking`, so that a disk
 // that hangs doesn't stop them from being timed.
 import cores
+import file_details
 import io
 import json { Json }
 import logging
@@ -13,12 +14,17 @@ data SavedWindow { length: time.Seconds, groups: Map<Text, Tally> }
 
 SavedWindow is Json { is_saved = true }
 
-pub type Problem = in_use | damaged(file: Text, reason: json.Error) | other_length(Duration)
+pub type Problem =
+  | in_use
+  | replaced
+  | damaged(file: Text, reason: json.Error)
+  | other_length(Duration)
 
 pub Problem is Shown {
   fn text(self) -> LogLine {
     match self {
       :in_use => "another runner is using the data folder"
+      :replaced => "the data folder isn't the one that this runner locked"
       :damaged(file, reason) => "the window {file} is damaged: {reason}"
       :other_length(length) => "the data folder has windows of {length}, unlike the plan"
     }
@@ -255,6 +261,15 @@ pub fn Store.withdraw(edit self, take attempt: Attempt) {
   @ledger.withdraw(take attempt)
 }
 
+// A lock stays with its folder. If that has been moved or removed, another runner may have the one
+// that's now at its path.
+fn is_locked_by(folder: Path, lock: io.Lock) -> Bool {
+  cores.without_blocking(() => {
+    file_details.metadata(folder, follow: true) is some(there)
+      and there.is_same_file(file_details.metadata_of(lock.file))
+  })
+}
+
 // Makes every change durable. After a failure, the next call tries the rest again.
 pub fn Store.save(edit self) {
   claim if succeeds { @unsaved.is_empty() }
@@ -266,6 +281,7 @@ pub fn Store.save(edit self) {
   }
 
   for window in @unsaved.keys() {
+    if not is_locked_by(@folder, @locks.1) { fail Problem.replaced }
     write_window(@folder, window, SavedWindow {
       length: @ledger.length,
       groups: @ledger.tallies_in(window),
