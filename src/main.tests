@@ -71,6 +71,19 @@ test "a report is refused if its data is missing or damaged" with scenarios {
   })
 }
 
+test "a longer window that began before the period and reaches into it is refused" with scenarios {
+  plan = two_groups.replace(`"1d"`, `"1h"`).replace("99.95", `99.95, "period": "1h"`)
+  scenarios.run(main, autostart: false, files: [("plan", plan)], () => {
+    write_file("data/2027-03-01T00:00:00Z.json", `{"length":86400,"groups":{"login":{"failed":9}}}`)
+    for command in ["report plan --data data", "run plan --data data --rounds 1"] {
+      expect run_command(command) == CommandResult {
+        exit_code: 1,
+        stderr: "budget: the data folder has windows of 24h, unlike the plan\n",
+      }
+    }
+  })
+}
+
 test "a bad plan or command line exits with 2" with scenarios {
   with_history(() => {
     write_file("empty", `{"groups": {}}`)
