@@ -60,6 +60,38 @@ test "a damaged window is refused, and so is one of another length" {
   expect open_store() fails Problem.damaged(_, _)
 }
 
+test "whatever length it was saved with, an event is never quietly left out" (
+  saved_minutes: u8,
+  plan_minutes: u8,
+  event_minutes: List<u8>,
+  from_minute: u8,
+) {
+  saved_length = (Int(saved_minutes) + 1) * 1m
+  length = (Int(plan_minutes) + 1) * 1m
+  from = at(Int(from_minute) * 60)
+  events = event_minutes.map(minute => at(Int(minute) * 60))
+  save_failures(saved_length, events)
+
+  // Each of these windows ends after `from`.
+  is_needed = events.any(event => event.round_down(saved_length) + saved_length > from)
+  if length != saved_length and is_needed {
+    expect read_ledger("data", length, from) fails Problem.other_length(saved_length)
+    expect Store.open("data", length).load_from(from) fails Problem.other_length(saved_length)
+  } else {
+    ledger = read_ledger("data", length, from)
+    expect ledger.windows("login").sum(window => ledger.tally("login", window).bad())
+      == events.count(event => event.round_down(saved_length) >= from)
+    Store.open("data", length).load_from(from)
+  }
+}
+
+fn save_failures(length: WindowLength, starts: [Moment]) {
+  var store = Store.open("data", length)
+  store.load_from(at(0))
+  for started in starts { store.finish(store.begin("login", started), :failed) }
+  store.save()
+}
+
 test "older windows and other files aren't read" {
   for name in ["1970-01-01T00:00:00Z.json", "1970-01-01T01:01:00+01:00.json", "plan.json"] {
     Fs.files["data/{name}"] = []
