@@ -78,7 +78,7 @@ test "a longer window that began before the period and reaches into it is refuse
     for command in ["report plan --data data", "run plan --data data --rounds 1"] {
       expect run_command(command) == CommandResult {
         exit_code: 1,
-        stderr: "budget: the data folder has windows of 24h, unlike the plan\n",
+        stderr: "budget: the data folder has windows of 86400s, unlike the plan\n",
       }
     }
   })

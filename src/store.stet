@@ -62,6 +62,20 @@ fn read_window(folder: Path, window: Moment, length: WindowLength) -> Map<Text, 
   saved.groups
 }
 
+// A window that began before `from` isn't loaded, so one of another length mustn't reach past it.
+// Windows don't overlap, so only the latest could.
+fn refuse_overhang(folder: Path, windows: [Moment], from: Moment, length: WindowLength) {
+  latest = windows.filter(window => window < from).max() else return
+  _ = read_window(folder, latest, length) catch e {
+    match e {
+      Problem(:other_length(saved)) if latest + saved > from => fail e
+      // The operator needn't mend an old window, and may be deleting it.
+      Problem(_) | io.Error { reason: :missing, .. } => {}
+      else => fail e
+    }
+  }
+}
+
 fn write_window(folder: Path, window: Moment, saved: SavedWindow) {
   claim before io.save(path, contents, is_durable) {
     path == window_path(folder, window)
@@ -134,8 +148,10 @@ pub fn read_ledger(folder: Path, length: WindowLength, from: Moment) -> Ledger {
   // A runner may have been killed during a save, and a power cut mustn't undo what's reported.
   if lock is not none { io.sync(folder) }
 
+  windows = list_windows(folder)
+  refuse_overhang(folder, windows, from, length)
   var ledger = Ledger.new(length, from)
-  for window in list_windows(folder) {
+  for window in windows {
     if window >= from {
       _ = load_window(edit ledger, folder, window, is_dead: lock is not none)
     }
@@ -205,7 +221,9 @@ pub fn Store.load_from(edit self, from: Moment) {
   }
 
   if @ledger.loaded_from <= from { return }
-  for window in list_windows(@folder) {
+  windows = list_windows(@folder)
+  refuse_overhang(@folder, windows, from, @ledger.length)
+  for window in windows {
     if from <= window < @ledger.loaded_from { @load(window) }
   }
 

@@ -92,7 +92,7 @@ fn save_failures(length: WindowLength, starts: [Moment]) {
   store.save()
 }
 
-test "older windows and other files aren't read" {
+test "damage to an older window is ignored, and so are other files" {
   for name in ["1970-01-01T00:00:00Z.json", "1970-01-01T01:01:00+01:00.json", "plan.json"] {
     Fs.files["data/{name}"] = []
   }
