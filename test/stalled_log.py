@@ -89,6 +89,14 @@ wait_for_report(runner, "signaled", lambda groups: groups and groups[0][1] >= 30
 runner.send_signal(signal.SIGTERM)
 assert exit_code(runner) == 0
 
+# Nor can it if it has the budgets too, as a supervisor's log usually does. They're lost.
+ours, theirs = socket.socketpair()
+theirs.setsockopt(socket.SOL_SOCKET, socket.SO_SNDBUF, 4096)
+runner = subprocess.Popen([*command("run", "shared"), "--rounds", "2"], stdout=theirs, stderr=theirs)
+wait_for_report(runner, "shared", lambda groups: groups == EXPECTED)
+runner.send_signal(signal.SIGTERM)
+assert exit_code(runner) == 1
+
 # A reader that has gone changes nothing.
 read_end, write_end = os.pipe()
 os.close(read_end)
