@@ -46,7 +46,8 @@
   that are running may count as timed out.
 - While nobody reads the log, the checks go on, and up to 16 MB of lines wait in memory, which a kill
   loses. Later lines are dropped until the reader catches up, and one line gives their number. At exit
-  the runner waits for its log to be read, but for only 5 s if it has had a signal.
+  the runner waits for its log to be read, then its table, and then any error about that table. Once
+  it has had a signal, it gives each about 5 s. If the table is lost, it exits with 1.
 - A check gets the runner's folder and variables, and no input. Its output is dropped. If it's bad,
   the last 300 bytes of its errors are logged.
 - Windows are aligned to the start of 1970 in UTC. A period has every window that it touches, so it

@@ -73,13 +73,17 @@ pub fn write_during<R, E>(work: fn() -> R fails E) -> R fails E {
   })
 }
 
-// Waits until the backlog has been written, but for only 5 s once there has been a signal.
-pub fn drain(signals: SignalQueue, was_signaled: Bool) {
-  tasks.cancel_when(
-    () => { _ = changed.wait_until(() => Backlog.first() is none) },
-    () => {
-      if not was_signaled { _ = signals.next() }
-      _ = tasks.sleep(5s)
-    },
-  )
+// Runs work that waits for a stream's reader, but for only 5 s once there has been a signal.
+pub fn wait_for_reader<E>(signals: SignalQueue, edit was_signaled: Bool, work: fn() fails E) {
+  tasks.cancel_when_with(edit was_signaled, work, (edit has_come) => {
+    if not has_come { has_come = signals.next() is not none }
+    _ = tasks.sleep(5s)
+  })
+}
+
+// Waits until the backlog has been written.
+pub fn drain(signals: SignalQueue, edit was_signaled: Bool) {
+  wait_for_reader(signals, edit was_signaled, () => {
+    _ = changed.wait_until(() => Backlog.first() is none)
+  })
 }

@@ -73,18 +73,32 @@ fn run_checks(checks: Plan, options: Run) -> u8 {
 fn run_plan(checks: Plan, room: Room, options: Run) -> u8 {
   var saved = Store.open(options.data.path(), checks.window.duration)
   saved.load_from(checks.horizon(Clock.now()))
-  is_saved = sockets.receive_signals([:int, :term, :hup], signals => {
+  sockets.receive_signals([:int, :term, :hup], signals => {
     ending = runner.run(checks, edit saved, room, options.rounds, signals)
-    backlog.drain(signals, ending.was_signaled)
-    ending.is_saved
-  })
+    var was_signaled = ending.was_signaled
+    backlog.drain(signals, edit was_signaled)
+    if not ending.is_saved { return 1 }
 
-  if not is_saved { return 1 }
+    backlog.wait_for_reader(
+      signals,
+      edit was_signaled,
+      () => print_budgets(checks, edit saved),
+    ) catch e {
+      Log.line("budget: {e}")
+      backlog.drain(signals, edit was_signaled)
+      return 1
+    }
+
+    0
+  })
+}
+
+fn print_budgets(checks: Plan, edit saved: Store) {
+  proved require saved.ledger.length == checks.window.duration
 
   now = Clock.now()
   saved.load_from(checks.horizon(now))
   io.write_stdout(report.budgets(checks, saved.ledger, now))
-  0
 }
 
 fn print_report(checks: Plan, options: Report) -> u8 {

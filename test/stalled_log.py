@@ -69,6 +69,13 @@ def expect_every_line(log):
     assert log.count(b"warn: check killed at its timeout") == 2, log[-1000:]
 
 
+# A supervisor's log usually has the budgets too. This runner's exit is checked last, since it's slow.
+unread, shared_log = socket.socketpair()
+shared_log.setsockopt(socket.SOL_SOCKET, socket.SO_SNDBUF, 4096)
+sharing = subprocess.Popen([*command("run", "shared"), "--rounds", "2"], stdout=shared_log, stderr=shared_log)
+wait_for_report(sharing, "shared", lambda groups: groups == EXPECTED)
+sharing.send_signal(signal.SIGTERM)
+
 # A reader that comes back gets every line.
 runner = run_unread("pipe", subprocess.PIPE)
 assert runner.poll() is None, "the log never stalled"
@@ -89,14 +96,6 @@ wait_for_report(runner, "signaled", lambda groups: groups and groups[0][1] >= 30
 runner.send_signal(signal.SIGTERM)
 assert exit_code(runner) == 0
 
-# Nor can it if it has the budgets too, as a supervisor's log usually does. They're lost.
-ours, theirs = socket.socketpair()
-theirs.setsockopt(socket.SOL_SOCKET, socket.SO_SNDBUF, 4096)
-runner = subprocess.Popen([*command("run", "shared"), "--rounds", "2"], stdout=theirs, stderr=theirs)
-wait_for_report(runner, "shared", lambda groups: groups == EXPECTED)
-runner.send_signal(signal.SIGTERM)
-assert exit_code(runner) == 1
-
 # A reader that has gone changes nothing.
 read_end, write_end = os.pipe()
 os.close(read_end)
@@ -109,3 +108,6 @@ with open("both", "w+b") as both:
     log, _, table = both.read().rpartition(b"group  ")
 expect_every_line(log)
 assert counts(table) == EXPECTED, table
+
+# The budgets that nobody read are lost, and didn't keep their runner from stopping.
+assert exit_code(sharing) == 1
