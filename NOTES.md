@@ -15,6 +15,24 @@
   others were slow. If the plan fits but hung checks have taken every spare place, a check whose own
   last run is still going can't be started again, and that's a bad event. It's the one case in which
   the limit on files lets a hang cost another check an event, against rule 7.
+- **Should trouble on the runner's own machine spend budget?** Here it does, since the runner can't
+  tell it from a bad check. The alternative is a third kind of result that counts toward no budget,
+  which SPEC.md's "good or bad" rules out.
+  - Checks share the processors, against rule 7. On 4 cores, 200 checks that hang in a busy loop made
+    up to 45% of the runs of `true` miss a 1 s timeout. They share the limit on processes too, which
+    isn't checked in advance.
+  - If the runner is suspended past a check's timeout, the check is bad even if it succeeded in time.
+  - A kill early in a round makes all of it bad, even the checks that hadn't been launched.
+  - A supervisor that sends SIGTERM to every process makes each running check bad. Under systemd, set
+    `KillMode=mixed`.
+- **Should a period be cut at its exact start and end?** Here it's whole windows, up to the current
+  one. So good events from just before the period can hide a miss, against rule 6: with a window and
+  a period of 1h, an hour of only failures can be within budget. Setting the clock back hides the
+  events that are then in the future. The alternatives are to refuse a window that's long for its
+  period, and to count future windows.
+- **May a report have a longer period than the live runner's plan?** Here it may. But if a runner was
+  killed longer ago than the live one's periods reach, its checks show as running, not bad, until the
+  live one stops. The alternative is for each runner to read every file at its start.
 
 ## Rules that must always hold
 1. Every check that starts gives exactly one event, good or bad.
@@ -24,14 +42,17 @@
 5. A group's remaining budget is its allowance minus its bad events in the period, and is never
    more than the allowance.
 6. A group that has missed its objective is never shown as within its budget.
-7. A check that hangs doesn't keep any other from starting or from being timed.
+7. A check that hangs, even while its program is being loaded, doesn't keep any other from starting or
+   from being timed.
 8. A log that nobody reads doesn't keep any check from starting, being timed or being saved.
+9. A data folder that hangs doesn't keep any running check from being timed.
 
 ## Other rules
 - Every check runs when the runner starts, and then at each multiple of its interval. Missed turns
   aren't made up. A check is started again even if its last run hasn't ended.
-- A check's start time is its round's. Its timeout runs from when its own process is launched, which
-  in a round of hundreds can be a fraction of a second later.
+- A check's start time is its round's. Its timeout runs from when the runner begins to launch it, along
+  with up to 15 others. In a round of hundreds that's a fraction of a second later, or more on an
+  overloaded machine.
 - A round is saved before it starts. So after a crash, a check that was about to start, or had only
   just ended, counts as abandoned too.
 - A check that can't be started is one bad event, even if the cause is the runner's machine. If the
@@ -60,9 +81,10 @@
   warning if the budget is overspent. A window that's still open at exit is logged as "so far".
 - If a save fails, the runner starts nothing more, waits for the running checks, tries again as they
   end, and exits with 1.
-- While the data folder hangs, the running checks are still timed, but no round starts and signals
-  wait. A call that gives up, as a read does after 30 s, ends the run as a failed save does.
+- While the data folder hangs, no round starts and signals wait. A call that gives up, as a read does
+  after 30 s, ends the run as a failed save does.
 - A data folder has one runner at a time. If it's moved, removed or replaced, that runner's saves fail.
+  If only its runner.lock is deleted, a second runner waits for the first to end, and isn't refused.
 - A plan is refused if the period's saved windows have another length or one is damaged. If the clock
   is set back to such a window, the run ends as after a failed save, with no summaries that would need
   it. The plan is read once, at the start.
