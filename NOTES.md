@@ -1,38 +1,13 @@
 # Notes
 
 ## Open questions about the spec
-- **What is a group's allowance?** SPEC.md doesn't say. Here it's the share of the period's events
-  that the objective lets be bad, rounded down: 99.9% of 10,000 events allows 10. So it grows as
-  events arrive. The other reading, a fixed share of the checks that the schedule would run, gives
-  credit for checks that never ran.
-- **Is an abandoned check good or bad?** SPEC.md says that every check gives a good or a bad event,
-  and also that one may be abandoned. Here it's one bad event, since nobody saw it succeed. So that
-  a restart doesn't spend budget, an ordinary stop waits for the running checks.
-- **Is the period a calendar one?** Here it rolls: it ends now.
-- **What if the limit on open files is too low for the plan?** Here `run` refuses to start, and names
-  the limit that it needs. Under 1,024 that's any plan of over 240 checks, even one whose checks are
-  so quick that they'd usually fit. Running it anyway would count healthy checks as bad once enough
-  others were slow. If the plan fits but hung checks have taken every spare place, a check whose own
-  last run is still going can't be started again, and that's a bad event. It's the one case in which
-  the limit on files lets a hang cost another check an event, against rule 7.
-- **Should trouble on the runner's own machine spend budget?** Here it does, since the runner can't
-  tell it from a bad check. The alternative is a third kind of result that counts toward no budget,
-  which SPEC.md's "good or bad" rules out.
-  - Checks share the processors, against rule 7. On 4 cores, 200 checks that hang in a busy loop made
-    up to 45% of the runs of `true` miss a 1 s timeout. They share the limit on processes too, which
-    isn't checked in advance.
-  - If the runner is suspended past a check's timeout, the check is bad even if it succeeded in time.
-  - A kill early in a round makes all of it bad, even the checks that hadn't been launched.
-  - A supervisor that sends SIGTERM to every process makes each running check bad. Under systemd, set
-    `KillMode=mixed`.
-- **Should a period be cut at its exact start and end?** Here it's whole windows, up to the current
-  one. So good events from just before the period can hide a miss, against rule 6: with a window and
-  a period of 1h, an hour of only failures can be within budget. Setting the clock back hides the
-  events that are then in the future. The alternatives are to refuse a window that's long for its
-  period, and to count future windows.
-- **May a report have a longer period than the live runner's plan?** Here it may. But if a runner was
-  killed longer ago than the live one's periods reach, its checks show as running, not bad, until the
-  live one stops. The alternative is for each runner to read every file at its start.
+- **Should a plan be refused if an alert's `short` span can't see its group's checks?** Here it isn't,
+  since the ticket gives no such limit. Events are filed by start time, so a check that hangs for
+  longer than `short` may have left the span by the time it's judged. If it hangs for longer than
+  `short` and a window together it always has, and its timeouts alone page nobody.
+- **Should a judging leave out rounds that are still running?** Here it counts every saved event, as
+  the report does. So if a group's rounds overlap, a quick failure in one counts when another ends,
+  before the slower successes beside it do.
 
 ## Rules that must always hold
 1. Every check that starts gives exactly one event, good or bad.
@@ -46,6 +21,18 @@
    from being timed.
 8. A log that nobody reads doesn't keep any check from starting, being timed or being saved.
 9. A data folder that hangs doesn't keep any running check from being timed.
+10. An alert is firing exactly when both of its burn rates are above its threshold.
+11. An alert's notices alternate, firing and then resolved. None is lost, even by a kill or a power
+    cut, and a delivered one is repeated only if the runner couldn't record its delivery.
+12. However `notify` fails or hangs, it gives no event, and keeps no check or other alert's notice
+    from starting or being timed.
+
+The owner has accepted these exceptions:
+- To rule 6: a period is whole windows, so good events from just before it can hide a miss. Setting the
+  clock back hides the events that are then in the future.
+- To rule 7, and so to rule 12: commands share the processors and the limit on processes, which isn't
+  checked in advance. And if hung checks have taken every spare place, a check whose own last run is
+  still going can't be started again, which is a bad event.
 
 ## Other rules
 - Every check runs when the runner starts, and then at each multiple of its interval. Missed turns
@@ -54,14 +41,14 @@
   with up to 15 others. In a round of hundreds that's a fraction of a second later, or more on an
   overloaded machine.
 - A round is saved before it starts. So after a crash, a check that was about to start, or had only
-  just ended, counts as abandoned too.
-- A check that can't be started is one bad event, even if the cause is the runner's machine. If the
-  cause is its program, it's logged as exiting with 127, with the reason as its errors.
+  just ended, counts as abandoned too. A kill early in a round makes all of it bad.
+- Trouble on the runner's own machine spends budget, so a check that can't be started is one bad event.
+  If the cause is its program, it's logged as exiting with 127, with the reason as its errors.
 - Finding and loading a check's program counts toward its timeout. Its process begins as
   `budget launch`, a copy of the runner, so `run` needs Linux's /proc.
 - Each running check needs two processes and four open files, and the runner keeps 64 files for itself.
-  `run` refuses a plan unless the hard limit has room for one run of every check. A run that overlaps
-  its check's earlier one needs a spare place beyond those, and can't be started without one.
+  `run` refuses a plan unless the hard limit has room for one run of every check and every `notify`.
+  A run that overlaps its check's earlier one needs a spare place beyond those.
 - At its timeout a check gets SIGKILL at once. Whatever a check started is killed when it ends.
 - A success counts only if the runner sees it by the timeout. So if the runner is suspended, checks
   that are running may count as timed out.
@@ -71,20 +58,38 @@
   it has had a signal, it gives each about 5 s. If the table is lost, it exits with 1.
 - A check gets the runner's folder and variables, and no input. Its output is dropped. If it's bad,
   the last 300 bytes of its errors are logged.
-- Windows are aligned to the start of 1970 in UTC. A period has every window that it touches, so it
-  reaches back up to one window further than it says. Windows in the future aren't in it.
+- Windows are aligned to the start of 1970 in UTC. A period or an alert's span ends now, and has every
+  window that it touches, so it reaches back up to one window further than it says. Windows in the
+  future aren't in it.
+- A report or `alerts` may reach back further than the live runner's plan. Checks that a dead runner
+  left in those older windows show as running, not bad, until the live one stops.
 - Running checks count toward no budget. Budgets use the plan's current objectives, and a group that's
   no longer in the plan keeps its events but isn't reported.
 - The burn rate is rounded up. It's `-` with no events, and `inf` for a bad event under an objective
   of 100. An objective has at most four decimal places.
 - A window's summary waits for all of its checks, and gives the budget as it is at that moment. It's a
   warning if the budget is overspent. A window that's still open at exit is logged as "so far".
-- If a save fails, the runner starts nothing more, waits for the running checks, tries again as they
-  end, and exits with 1.
+- If a save of a window or a notice fails, the runner starts no more checks, waits for the running
+  commands, tries again as they end, and exits with 1. It judges and sends only while all is saved.
 - While the data folder hangs, no round starts and signals wait. A call that gives up, as a read does
   after 30 s, ends the run as a failed save does.
 - A data folder has one runner at a time. If it's moved, removed or replaced, that runner's saves fail.
   If only its runner.lock is deleted, a second runner waits for the first to end, and isn't refused.
 - A plan is refused if the period's saved windows have another length or one is damaged. If the clock
-  is set back to such a window, the run ends as after a failed save, with no summaries that would need
-  it. The plan is read once, at the start.
+  is set back to such a window, the run ends as after a failed save, with no summaries or judgings that
+  would need it. The plan is read once, at the start.
+- `run` and `alerts` also refuse such a window in an alert's long span, and damaged notices, even those
+  of alerts that have left the plan. `report` reads neither.
+- An alert's `short` is no longer than its `long`, and its threshold is above 0, with at most two
+  decimal places. It's `no-data` if the short span has no events.
+- A group's alerts are judged whenever all of its checks from one round have ended and been saved, and
+  at no other time. So a notice that an earlier run left undelivered waits for the group's first round.
+- `firing` makes a firing notice, unless the last notice was one, and `ok` after a firing notice makes
+  a resolved one. A judging that finds an undelivered notice makes none, and tries that one again
+  unless it's still being sent. If the alert no longer has a `notify`, that delivers it.
+- A notice is saved, then logged once, and then sent. A firing one is logged as a warning, and so is
+  each failure of `notify`, with the last 300 bytes of its errors.
+- Notices are kept under their group's and alert's names. An alert that has left the plan sends
+  nothing, and goes on from its last notice if it comes back.
+- After a further Ctrl-C, the abandoned rounds are still judged. A notice that needs `notify` is then
+  left undelivered for the next run, as is one whose `notify` was killed.
