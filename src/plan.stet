@@ -1,7 +1,7 @@
-// The operator's file of groups and checks.
+// The operator's file of groups, checks and alerts.
 import json { Json }
 import time
-import ./budget { Objective }
+import ./budget { Objective, Rate }
 import ./ledger { Ledger }
 
 // A length of time as the operator writes it, such as "90s" or "30d".
@@ -25,11 +25,24 @@ pub type Words = List<Text> where not it.is_empty(), "must name a program"
 
 pub data Check { command: Words, interval: Span, timeout: Span }
 
+pub type Threshold = Rate where it > 0, "must be above 0"
+
+pub data Alert {
+  burn: Threshold,
+  long: Span,
+  short: Span,
+  notify: Words? = none,
+  timeout: Span = Span { duration: 30s },
+} where short.duration <= long.duration, "short must be no longer than long"
+
+pub Alert is Json { null_is_none = false }
+
 pub data Group {
   objective: Objective,
   period: Span = Span { duration: 720h },
   burn_period: Span = Span { duration: 1h },
   checks: Map<Text, Check>,
+  alerts: Map<Text, Alert> = Map(),
 } where not checks.is_empty(), "must have a check"
 
 pub data Plan { window: Span = Span { duration: 5m }, groups: Map<Text, Group> }

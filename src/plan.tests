@@ -45,3 +45,38 @@ test "a check's name can't be repeated in its group" {
   twice = `"home": {"command": ["true"], "interval": "1m", "timeout": "1s"}, "home"`
   expect problem_after(`"home"`, twice).ends_with("appears twice")
 }
+
+const page = `"page": {"burn": 14.4, "long": "1h", "short": "5m"}`
+
+fn with_alerts(alerts: Str) -> Text {
+  example.replace("99.9,", `99.9, "alerts": {` + alerts + "},")
+}
+
+fn alert_problem(from: Str, to: Str) -> Text { problem(with_alerts(page.replace(from, to))) }
+
+test "an alert is read, with its defaults" {
+  expect parse(example).groups["login"].alerts.is_empty()
+  expect parse(with_alerts(page)).groups["login"].alerts["page"] == Alert {
+    burn: 14.4,
+    long: Span { duration: 1h },
+    short: Span { duration: 5m },
+    notify: none,
+    timeout: Span { duration: 30s },
+  }
+
+  expect alert_problem(`"5m"`, `"60m", "notify": ["./page.sh"], "timeout": "10s"`) == "none"
+  expect alert_problem("14.4", "0.01") == "none" and alert_problem("1h", "90d") == "none"
+}
+
+test "any other alert is a bad plan" {
+  expect alert_problem("14.4", each("0", "-1")).ends_with("must be above 0")
+  expect alert_problem("14.4", "14.401").ends_with("at most 2 digits after the point")
+  expect alert_problem("14.4", `"fast"`).contains("burn")
+  expect alert_problem("5m", "61m").ends_with("short must be no longer than long")
+  expect alert_problem("5m", "0s").contains("must be a time above zero")
+  expect alert_problem(`, "short": "5m"`, "").contains("short")
+  expect alert_problem(`"5m"`, `"5m", "notify": []`).ends_with("must name a program")
+  expect alert_problem(`"5m"`, `"5m", "notify": null`).contains("notify")
+  expect alert_problem(`"5m"`, `"5m", "notfy": ["x"]`).ends_with("Did you mean notify?")
+  expect problem(with_alerts("{page}, {page}")).ends_with("appears twice")
+}
