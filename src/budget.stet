@@ -1,4 +1,5 @@
 // The arithmetic of an error budget.
+import json { Json }
 import ./ledger { Totals }
 
 pub type Percent = Decimal(4)
@@ -34,6 +35,8 @@ pub type Rate = Decimal(2)
 // How fast a budget is being spent. A rate of 1 spends just the allowance, and 2 spends twice that.
 // It's `unbounded` if there were bad events and the objective allows none.
 pub type Burn = no_events | rate(Rate) | unbounded
+
+pub Burn is Json
 
 pub Burn is Shown {
   fn text(self) -> Text {

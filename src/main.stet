@@ -36,17 +36,20 @@ Command is cli.Cli
 Run is cli.Cli { data as "--data FOLDER" }
 Report is cli.Cli { data as "--data FOLDER" }
 
-// The store's claims cover every way that a window is written, or comes to pass for loaded.
+// The store's claims cover every way that a window or a notice is written, or comes to pass for
+// loaded.
 claim never uses files except [
   files.read,
   store.read_ledger,
   Store.open,
   store.write_window,
+  store.write_notices,
   launcher.start,
   launcher.become,
 ]
 
 claim never uses store.write_window except [Store.save]
+claim never uses store.write_notices except [Store.save]
 claim never uses ledger.Ledger.mark_loaded except [Store.load_from]
 
 // The runner's claims cover every way that a check is counted, started or ended.

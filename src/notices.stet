@@ -1,5 +1,6 @@
 // Keeps each alert's last notice, and decides when it gets a new one. It uses no ports, so its
 // rules can be proved.
+import json { Json }
 import ./alert { State }
 import ./budget { Burn }
 
@@ -42,6 +43,8 @@ pub type Notices { groups: Map<Text, Map<Text, Notice>> }
   claim every method {
     every name: AlertName { is_step((old self).last(name), @last(name)) }
   }
+
+pub Notices is Json { is_saved = true }
 
 spec fn is_step(before: Notice?, after: Notice?) -> Bool {
   notice = after else return before is none

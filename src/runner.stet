@@ -61,7 +61,7 @@ pub fn run(
   signals: SignalQueue,
 ) -> Ending {
   proved require store.ledger.length == plan.window.duration
-  claim if result.is_saved { store.unsaved.is_empty() }
+  claim if result.is_saved { store.unsaved.is_empty() and not store.has_unsaved_notices }
 
   jobs = jobs_of(plan)
   schedule = Schedule.new(jobs.map(job => Interval(job.check.interval.duration)))

@@ -1,7 +1,7 @@
 // Keeps the ledger in a folder, with one file for each window. A check's start and its end change
 // the same file, which is replaced whole. So after a crash, each check is either running or one
-// event. Once checks may be running, each call on a file is made `without_blocking`, so that a disk
-// that hangs doesn't stop them from being timed.
+// event. The alerts' last notices share one more file. Once checks may be running, each call on a
+// file is made `without_blocking`, so that a disk that hangs doesn't stop them from being timed.
 import cores
 import file_details
 import io
@@ -9,15 +9,19 @@ import json { Json }
 import logging
 import time
 import ./ledger { Attempt, Ledger, Outcome, Tally, WindowLength }
+import ./notices { AlertName, Notice, Notices }
 
 data SavedWindow { length: time.Seconds, groups: Map<Text, Tally> }
 
 SavedWindow is Json { is_saved = true }
 
+const notices_file = "notices.json"
+
 pub type Problem =
   | in_use
   | replaced
   | damaged(file: Text, reason: json.Error)
+  | damaged_notices(json.Error)
   | other_length(Duration)
 
 pub Problem is Shown {
@@ -26,6 +30,7 @@ pub Problem is Shown {
       :in_use => "another runner is using the data folder"
       :replaced => "the data folder isn't the one that this runner locked"
       :damaged(file, reason) => "the window {file} is damaged: {reason}"
+      :damaged_notices(reason) => "{notices_file} is damaged: {reason}"
       :other_length(length) => "the data folder has windows of {length}, unlike the plan"
     }
   }
@@ -160,12 +165,35 @@ pub fn read_ledger(folder: Path, length: WindowLength, from: Moment) -> Ledger {
   ledger
 }
 
+fn notices_path(folder: Path) -> Path { "{folder}/{notices_file}" }
+
+// A folder has no such file until its first notice.
+pub fn read_notices(folder: Path) -> Notices {
+  contents = io.read(notices_path(folder)) catch io.Error { reason: :missing, .. } {
+    return Notices.new()
+  }
+
+  json.decode_strict<Notices>(contents) catch e { fail Problem.damaged_notices(e) }
+}
+
+fn write_notices(folder: Path, saved: Notices) {
+  claim before io.save(path, contents, is_durable) {
+    path == notices_path(folder) and contents == (json.encode(saved) + "\n").bytes and is_durable
+  }
+
+  claim if succeeds { io.save returned _ }
+
+  cores.without_blocking(() => io.save(notices_path(folder), json.encode(saved) + "\n"))
+}
+
 // The folder as its one runner has it.
 pub type Store {
   pub readonly ledger: Ledger,
   folder: Path,
   locks: (io.Lock, io.Lock),
   pub readonly unsaved: Set<Moment> = Set(),
+  pub readonly notices: Notices,
+  pub readonly has_unsaved_notices: Bool = false,
 }
   // Any change to a loaded window marks it as unsaved.
   claim every method {
@@ -181,6 +209,13 @@ pub type Store {
     every window in old @unsaved {
       @unsaved.has(window) or write_window(_, window, _) returned _
     }
+  }
+
+  // The same goes for the notices.
+  claim every method {
+    @has_unsaved_notices
+      or (identical(@notices, old @notices)
+        and (not old @has_unsaved_notices or write_notices returned _))
   }
 
 const end_of_time = Moment.epoch() + (1 << 59) * 1us
@@ -200,7 +235,12 @@ pub fn Store.open(folder: Path, length: WindowLength) -> Store {
   }
 
   alive = io.lock("{folder}/")
-  Store { ledger: Ledger.new(length, end_of_time), folder, locks: (alone, alive) }
+  Store {
+    ledger: Ledger.new(length, end_of_time),
+    folder,
+    locks: (alone, alive),
+    notices: read_notices(folder),
+  }
 }
 
 // Reads the windows from `from` on that aren't in memory yet.
@@ -279,6 +319,20 @@ pub fn Store.withdraw(edit self, take attempt: Attempt) {
   @ledger.withdraw(take attempt)
 }
 
+pub fn Store.add_notice(edit self, name: AlertName, notice: Notice) {
+  proved require notices.may_follow(@notices.last(name), notice.kind)
+
+  @has_unsaved_notices = true
+  @notices.add(name, notice)
+}
+
+pub fn Store.mark_delivered(edit self, name: AlertName) {
+  @has_unsaved_notices = true
+  @notices.mark_delivered(name)
+}
+
+pub fn Store.is_saved(self) -> Bool { @unsaved.is_empty() and not @has_unsaved_notices }
+
 // A lock stays with its folder. If that has been moved or removed, another runner may have the one
 // that's now at its path.
 fn is_locked_by(folder: Path, lock: io.Lock) -> Bool {
@@ -290,8 +344,12 @@ fn is_locked_by(folder: Path, lock: io.Lock) -> Bool {
 
 // Makes every change durable. After a failure, the next call tries the rest again.
 pub fn Store.save(edit self) {
-  claim if succeeds { @unsaved.is_empty() }
-  claim identical(@ledger, old @ledger)
+  claim if succeeds { @unsaved.is_empty() and not @has_unsaved_notices }
+  claim identical(@ledger, old @ledger) and identical(@notices, old @notices)
+  claim before write_notices(folder, saved) {
+    folder == old @folder and identical(saved, old @notices)
+  }
+
   claim before write_window(folder, window, saved) {
     folder == old @folder
       and saved.length == old @ledger.length
@@ -306,5 +364,12 @@ pub fn Store.save(edit self) {
     })
 
     @unsaved.swap_remove(window)
+  }
+
+  // These come last, so that trouble with their file can't cost a check its event.
+  if @has_unsaved_notices {
+    if not is_locked_by(@folder, @locks.1) { fail Problem.replaced }
+    write_notices(@folder, @notices)
+    @has_unsaved_notices = false
   }
 }

@@ -133,3 +133,60 @@ test "unloading stops at a window that has a running check" {
   expect store.ledger.windows("login").is_empty() and store.ledger.windows("search").is_empty()
   expect read_ledger("data", 1m, at(0)).tally("search", at(60)) == Tally { timed_out: 1 }
 }
+
+const page = AlertName { group: "login", alert: "page" }
+
+const firing = Notice {
+  kind: :firing,
+  time: Moment.epoch() + 1_500_001us,
+  long: :rate(14.41),
+  short: :unbounded,
+  remaining: -2,
+  is_delivered: false,
+}
+
+test "a notice and its delivery are each kept for the next run" {
+  for run in 0..2 {
+    var store = open_store()
+    if run == 0 { store.add_notice(page, firing) } else { store.mark_delivered(page) }
+    expect not store.is_saved()
+    store.save()
+    expect store.is_saved()
+    expect read_notices("data").last(page) == Notice { ..firing, is_delivered: run == 1 }
+  }
+
+  expect io.read_text("data/notices.json")
+    == `{"groups":{"login":{"page":{"kind":"firing",`
+      + `"time":"1970-01-01T00:00:01.500001Z","long":{"rate":14.41},"short":"unbounded",`
+      + `"remaining":-2,"is_delivered":true}}}}`
+      + "\n"
+}
+
+test "damaged notices are refused, and never pass for none" {
+  text = each("", "\{}", `{"groups":{"login":{"page":{"kind":"firing"}}}}`, `{"groups":{"lo`)
+  Fs.files["data/notices.json"] = copy text.bytes
+  expect read_notices("data") fails Problem.damaged_notices(_)
+  expect open_store() fails Problem.damaged_notices(_)
+}
+
+test "notices that can't be saved don't hold back a window, and are tried again" {
+  var store = open_store()
+  store.add_notice(page, firing)
+  store.record(0, :good)
+  io.make_folders("data/notices.json")
+  expect store.save() fails io.Error { .. }
+  expect saved_tally(0) == Tally { good: 1 } and not store.is_saved()
+
+  io.remove("data/notices.json")
+  store.save()
+  expect read_notices("data").last(page) == firing
+}
+
+test "notices aren't written to a folder that has been replaced" {
+  var store = open_store()
+  store.add_notice(page, firing)
+  io.rename("data", "moved")
+  io.make_folders("data")
+  expect store.save() fails Problem.replaced
+  expect io.list_names("data").is_empty()
+}
