@@ -1,9 +1,11 @@
 // budget run PLAN --data FOLDER [--rounds N]
 // budget report PLAN --data FOLDER [--windows]
+// budget alerts PLAN --data FOLDER
 import cli
 import io
 import sockets
 import unix { Process }
+import ./alert { State }
 import ./backlog { Backlog }
 import ./launcher
 import ./ledger
@@ -18,6 +20,7 @@ import ./store { Store }
 type Command =
   | run(plan: cli.File, Run)        // run the checks until stopped
   | report(plan: cli.File, Report)  // print each group's budget
+  | alerts(plan: cli.File, Alerts)  // print each alert's state
   | launch(command: Words)          // become one check's program (run uses this)
 
 data Run {
@@ -30,11 +33,16 @@ data Report {
   windows: Bool,   // list each window's events instead
 }
 
+data Alerts {
+  data: cli.File,  // the folder that has the windows and the notices
+}
+
 type Rounds = Int where it >= 1
 
 Command is cli.Cli
 Run is cli.Cli { data as "--data FOLDER" }
 Report is cli.Cli { data as "--data FOLDER" }
+Alerts is cli.Cli { data as "--data FOLDER" }
 
 // The store's claims cover every way that a window or a notice is written, or comes to pass for
 // loaded.
@@ -117,6 +125,25 @@ fn print_report(checks: Plan, options: Report) -> u8 {
   0
 }
 
+fn print_alerts(checks: Plan, options: Alerts) -> u8 {
+  claim never uses files except [files.read, store.read_ledger]
+  claim never uses launcher.start
+
+  now = Clock.now()
+  folder = options.data.path()
+  ledger = store.read_ledger(folder, checks.window.duration, checks.horizon_with_alerts(now))
+  (text, states) = report.alerts(checks, ledger, store.read_notices(folder), now)
+  io.write_stdout(text)
+  exit_code_of(states)
+}
+
+fn exit_code_of(states: [State]) -> u8 {
+  // A release that's gated on this goes ahead only if every alert is known to be ok.
+  claim (result == 0) == every state in states { state is :ok }
+
+  if states.has(:firing) { 3 } else if states.has(:no_data) { 4 } else { 0 }
+}
+
 fn with_plan<E: Shown>(file: cli.File, work: fn(Plan) -> u8 fails E) -> u8 {
   checks = plan.parse(io.read(file.path())) catch e { return io.report(2, "budget: bad plan: {e}") }
   work(checks) catch e { io.report(1, "budget: {e}") }
@@ -127,6 +154,7 @@ fn main() -> u8 {
   match command {
     :run(file, options) => with_plan(file, checks => run_checks(checks, options))
     :report(file, options) => with_plan(file, checks => print_report(checks, options))
+    :alerts(file, options) => with_plan(file, checks => print_alerts(checks, options))
     :launch(words) => launcher.become(words)
   }
 }

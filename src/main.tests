@@ -93,3 +93,129 @@ test "a bad plan or command line exits with 2" with scenarios {
     expect run_command("report plan").exit_code == 2
   })
 }
+
+// A plan with windows of 50 years, from each group's name, objective and alerts.
+fn alert_plan(groups: [(Str, Int, Str)]) -> Text {
+  check = `"checks": {"c": {"command": ["true"], "interval": "1s", "timeout": "3s"}}`
+  entries = groups.map(
+    ((
+      name,
+      objective,
+      alerts,
+    )) => "\"{name}\": \{\"objective\": {objective}, {check}, \"alerts\": \{{alerts}}}"
+  )
+  `{"window": "18250d", "groups": {` + entries.join(",") + "}}"
+}
+
+// An alert whose long span has both of those windows, and whose short span has the second.
+fn alert_at(name: Str, burn: Str) -> Text {
+  "\"{name}\": \{\"burn\": {burn}, \"long\": \"18250d\", \"short\": \"1h\", \"notify\": [\"true\"]}"
+}
+
+const first_window = `
+  {"length": 1576800000, "groups": {
+    "login": {"good": 900, "failed": 100}, "search": {"good": 500, "failed": 500},
+    "cart": {"good": 1000}, "mail": {"failed": 50}, "vault": {"good": 10}}}
+  `
+
+const second_window = `
+  {"length": 1576800000, "groups": {
+    "login": {"running": 2, "good": 80, "failed": 10, "timed_out": 6, "abandoned": 2},
+    "search": {"good": 99, "failed": 1}, "cart": {"good": 50, "failed": 50},
+    "vault": {"good": 9, "failed": 1}}}
+  `
+
+fn with_two_windows(plan: Str, scene: fn()) {
+  scenarios.run(main, autostart: false, files: [("plan", plan)], () => {
+    write_file("data/1970-01-01T00:00:00Z.json", first_window)
+    write_file("data/2019-12-20T00:00:00Z.json", second_window)
+    scene()
+  })
+}
+
+test "alerts prints a row for each alert, and exits with 3 if any is firing" with scenarios {
+  plan = alert_plan([
+    ("login", 99, alert_at("page", "10.9") + "," + alert_at("higher", "10.91")),
+    ("search", 99, alert_at("page", "14.4")),
+    ("cart", 99, alert_at("page", "14.4")),
+    ("mail", 99, alert_at("page", "14.4")),
+    ("vault", 100, alert_at("page", "1000")),
+  ])
+  with_two_windows(plan, () => {
+    expect run_command("alerts plan --data data") == CommandResult {
+      exit_code: 3,
+      stdout: """
+        group   alert   state    notice  threshold     long   short
+        login   page    firing   -          10.90x   10.91x  20.00x
+        login   higher  ok       -          10.91x   10.91x  20.00x
+        search  page    ok       -          14.40x   45.55x   1.00x
+        cart    page    ok       -          14.40x    4.55x  50.00x
+        mail    page    no-data  -          14.40x  100.00x       -
+        vault   page    firing   -        1000.00x      inf     inf
+
+        """,
+    }
+
+    expect Exec.calls.is_empty() and io.list_names("data").size == 2
+  })
+}
+
+test "alerts exits with 4 if none is firing and one has no data, and otherwise with 0"
+    with scenarios {
+  plan = alert_plan([
+    ("search", 99, alert_at("equal", "1")),
+    ("login", 99, ""),
+    ("mail", 99, alert_at("page", "14.4")),
+  ])
+  with_two_windows(plan, () => {
+    expect run_command("alerts plan --data data") == CommandResult {
+      exit_code: 4,
+      stdout: """
+        group   alert  state    notice  threshold     long  short
+        search  equal  ok       -           1.00x   45.55x  1.00x
+        mail    page   no-data  -          14.40x  100.00x      -
+
+        """,
+    }
+
+    write_file("plan", alert_plan([("search", 99, alert_at("equal", "1"))]))
+    expect run_command("alerts plan --data data").exit_code == 0
+    write_file("plan", alert_plan([("login", 99, "")]))
+    expect run_command("alerts plan --data data")
+      == CommandResult { stdout: "group  alert  state  notice  threshold  long  short\n" }
+  })
+}
+
+test "alerts fails as a report does, and damaged notices stop only it and the runner"
+    with scenarios {
+  plan = alert_plan([("login", 99, alert_at("page", "2"))])
+  with_two_windows(plan, () => {
+    expect run_command("alerts plan --data typo") == run_command("report plan --data typo")
+    write_file("backward", plan.replace(`"long": "18250d"`, `"long": "5m"`))
+    bad = run_command("alerts backward --data data")
+    expect bad.exit_code == 2 and bad.stdout == "" and bad.stderr.contains("short")
+
+    write_file("data/notices.json", "torn")
+    refused = run_command(each("alerts plan --data data", "run plan --data data --rounds 1"))
+    expect refused.exit_code == 1 and refused.stdout == ""
+    expect refused.stderr.starts_with(`budget: "notices.json" is damaged`)
+    expect Exec.calls.is_empty() and scenarios.read_file("data/notices.json") == "torn"
+    expect run_command("report plan --data data").exit_code == 0
+  })
+}
+
+test "an alert may reach back further than any period, and a report doesn't" with scenarios {
+  with_history(() => {
+    alerts = `"1h", "alerts": {"slow": {"burn": 2, "long": "2d", "short": "1h"}}`
+    write_file("plan", two_groups.replace(`"1d"`, alerts).replace("99.95", `99.95, "period": "1h"`))
+    expect run_command("alerts plan --data data").stdout == """
+      group  alert  state   notice  threshold   long  short
+      login  slow   firing  -           2.00x  9.64x  2.03x
+
+      """
+
+    save_window("2027-02-28T07", `"login":{"good":-1}`)
+    expect run_command("alerts plan --data data").exit_code == 1
+    expect run_command("report plan --data data").exit_code == 0
+  })
+}

@@ -87,3 +87,34 @@ pub fn Plan.horizon(self, now: Moment) -> Moment {
 
   now - @longest_period() - @window.duration
 }
+
+// Whether a ledger has every window of every alert's long span, and so of its short one.
+pub spec fn Plan.has_alerts_covered_by(self, ledger: Ledger, now: Moment) -> Bool {
+  every _, group in @groups {
+    every _, alert in group.alerts { ledger.covers(alert.long.duration, now) }
+  }
+}
+
+// No earlier window counts toward any group's figures, or toward any alert.
+pub fn Plan.horizon_with_alerts(self, now: Moment) -> Moment {
+  claim every ledger: Ledger {
+    if ledger.length == @window.duration and ledger.loaded_from <= result {
+      @is_covered_by(ledger, now) and @has_alerts_covered_by(ledger, now)
+    }
+  }
+
+  min(@horizon(now), now - @longest_alert() - @window.duration)
+}
+
+fn Plan.longest_alert(self) -> Duration {
+  claim every _, group in @groups {
+    every _, alert in group.alerts { alert.long.duration <= result }
+  }
+
+  var longest = 0s
+  for _, group in @groups {
+    for _, alert in group.alerts { longest = max(longest, alert.long.duration) }
+  }
+
+  longest
+}

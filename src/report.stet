@@ -2,8 +2,10 @@
 import logging
 import time
 import unicode
+import ./alert { Reading, State }
 import ./budget { Budget, Burn }
 import ./ledger { Ledger, Totals }
+import ./notices { AlertName, Notice, Notices }
 import ./plan { Group, Plan }
 
 pub data Standing { period: Totals, budget: Budget, burn: Burn }
@@ -86,6 +88,30 @@ pub fn windows(plan: Plan, ledger: Ledger, now: Moment) -> Text {
   }
 
   format(rows, 2)
+}
+
+// A table with a row for each alert, and the states that it shows.
+pub fn alerts(plan: Plan, ledger: Ledger, notices: Notices, now: Moment) -> (Text, List<State>) {
+  proved require plan.has_alerts_covered_by(ledger, now)
+
+  var rows: List<List<Text>> = [["group", "alert", "state", "notice", "threshold", "long", "short"]]
+  var states = List<State>()
+  for group_name, group in plan.groups {
+    for name, settings in group.alerts {
+      Reading { state, long, short } =
+        alert.read(ledger, group_name, group.objective, settings, now)
+      notice = notice_label(notices.last(AlertName { group: group_name, alert: name }))
+      rows.push([group_name, name, state.label, notice, "{settings.burn}x", "{long}", "{short}"])
+      states.push(state)
+    }
+  }
+
+  (format(rows, 4), states)
+}
+
+fn notice_label(last: Notice?) -> Text {
+  notice = last else return "-"
+  if notice.is_delivered { notice.kind.name } else { "undelivered" }
 }
 
 // Logs a line for each group that has events in a window, with its budget as it is now.
