@@ -83,7 +83,7 @@ fn run_checks(checks: Plan, options: Run) -> u8 {
 
 fn run_plan(checks: Plan, room: Room, options: Run) -> u8 {
   var saved = Store.open(options.data.path(), checks.window.duration)
-  saved.load_from(checks.horizon(Clock.now()))
+  saved.load_from(checks.horizon_with_alerts(Clock.now()))
   sockets.receive_signals([:int, :term, :hup], signals => {
     ending = runner.run(checks, edit saved, room, options.rounds, signals)
     var was_signaled = ending.was_signaled

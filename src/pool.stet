@@ -11,6 +11,13 @@ import ./room { Room }
 // pool's Room.
 pub data Launch { attempt: Attempt, name: Text, check: Check, position: Size }
 
+// One group's checks from one round, which share their start time.
+pub data Round { group: Text, started: Moment }
+
+pub fn Round.of(attempt: Attempt) -> Round {
+  Round { group: attempt.group, started: attempt.started }
+}
+
 pub data Ended { attempt: Attempt, name: Text, result: exec.RunResult }
 
 // Only the exit matters, so a check that writes nothing counts like any other.
@@ -85,6 +92,13 @@ pub fn Pool.new(take room: Room) -> Pool {
 }
 
 pub fn Pool.size(self) -> Size { @running.size }
+
+// The rounds that have a check which `next_ended` hasn't returned yet.
+pub fn Pool.running_rounds(self) -> Set<Round> {
+  var rounds = Set<Round>()
+  for _, launch in @running { rounds.add(Round.of(launch.attempt)) }
+  rounds
+}
 
 // Runs slow work while the checks are watched, so that exits and timeouts are still seen on time.
 pub fn Pool.watch_during<R, E>(edit self, work: fn() -> R fails E) -> R fails E {

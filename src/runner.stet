@@ -1,4 +1,5 @@
-// The event loop. It starts the checks that are due, and records how each one ends.
+// The event loop. It starts the checks that are due, records how each one ends, and has the alerts
+// judged.
 import clock
 import exec
 import logging
@@ -6,6 +7,7 @@ import sockets { SignalQueue }
 import tasks
 import unix
 import ./ledger { Attempt, Ledger }
+import ./pager { Pager }
 import ./plan { Check, Plan }
 import ./pool { Ended, Launch, Pool }
 import ./report
@@ -39,6 +41,7 @@ type Runner {
   schedule: Schedule,
   began: MonotonicTime,
   pool: Pool,
+  pager: Pager = Pager.new(),
   rounds_left: Int?,
   // The windows that have had a round since their last summary.
   open_windows: Set<Moment> = Set(),
@@ -77,6 +80,7 @@ pub fn run(
   loop {
     if not runner.is_stopping { runner.start_round(edit store) }
     runner.record_exits(edit store)
+    runner.judge_alerts(edit store)
     runner.close_windows(edit store)
     if runner.is_stopping and runner.pool.size() == 0 { break }
     if runner.wait(store.ledger, signals) is some(signal) { runner.handle(signal) }
@@ -120,6 +124,7 @@ fn Runner.start_round(edit self, edit store: Store) {
   }
 
   @open_windows.add(store.ledger.window_of(started))
+  for launch in round { @pager.expect_end_of(@plan, launch.attempt) }
   @pool.start(take round)
   if @rounds_left is some(left) {
     @rounds_left = left - 1
@@ -158,7 +163,7 @@ fn count_round(edit store: Store, jobs: [Job], due: [Int], started: Moment) -> L
 // Loads the windows that count at this time, or else gives up and returns false. This only reads if
 // the clock has been set back.
 fn Runner.load(edit self, edit store: Store, now: Moment) -> Bool {
-  horizon = @plan.horizon(now)
+  horizon = @plan.horizon_with_alerts(now)
   @pool.watch_during(() => store.load_from(horizon)) catch e {
     @give_up("{e}")
     return false
@@ -191,7 +196,22 @@ fn record(edit store: Store, take ended: Ended) {
 }
 
 fn Runner.save(edit self, edit store: Store) {
-  @pool.watch_during(() => store.save()) catch e { @give_up("{e}") }
+  @pool.watch_during(() => store.save()) catch e { return @give_up("{e}") }
+  @pager.log_notices()
+}
+
+// Judges each group whose checks from one round have all ended and been saved.
+fn Runner.judge_alerts(edit self, edit store: Store) {
+  proved require store.ledger.length == @plan.window.duration
+
+  if not store.is_saved() { return }
+  groups = @pager.take_ended(@pool)
+  if groups.is_empty() { return }
+
+  now = Clock.now()
+  if not @load(edit store, now) { return }
+  @pager.judge(edit store, @plan, groups, now)
+  @save(edit store)
 }
 
 // Starts no more checks. The running ones go on, and each later save tries again to record them.
@@ -220,8 +240,11 @@ fn Runner.close_windows(edit self, edit store: Store) {
 fn unload_expired(edit store: Store, plan: Plan, now: Moment) {
   proved require store.ledger.length == plan.window.duration
   claim if plan.is_covered_by(old store.ledger, now) { plan.is_covered_by(store.ledger, now) }
+  claim if plan.has_alerts_covered_by(old store.ledger, now) {
+    plan.has_alerts_covered_by(store.ledger, now)
+  }
 
-  store.unload_before(plan.horizon(now))
+  store.unload_before(plan.horizon_with_alerts(now))
 }
 
 fn Runner.summarize(edit self, edit store: Store, windows: Set<Moment>, now: Moment) {

@@ -1,0 +1,146 @@
+// These tests run the real main with fake checks, on a simulated machine whose clock starts just
+// after 09:00.
+import exec { Script }
+import server/scenarios {
+  move_clock, power_loss, read_file, run_command, set_disk_fault, start_command, wait, write_file,
+}
+import ./launcher { own_program }
+import ./main
+
+with scenarios
+
+// Under an objective of 50, this fires while over three quarters of the events are bad.
+const page = `"page": {"burn": 1.5, "long": "1h", "short": "5m"}`
+
+// A group whose checks each run one of the programs below, every 10 s.
+fn group(name: Str, programs: [Str], alerts: Str) -> Text {
+  var checks = List<Text>()
+  for i, program in programs {
+    checks.push(
+      "\"{i}\": \{\"command\": [\"{program}\"], \"interval\": \"10s\", \"timeout\": \"1m\"}"
+    )
+  }
+
+  "\"{name}\": \{\"objective\": 50, \"checks\": \{{checks.join(",")}}, \"alerts\": \{{alerts}}}"
+}
+
+fn set_plan(groups: [Text]) {
+  write_file("plan", `{"window": "1m", "groups": {` + groups.join(",") + "}}")
+}
+
+fn with_plan(groups: [Text], scene: fn()) {
+  scenarios.run(main.main, autostart: false, () => {
+    Exec.only_scripts = true
+    Exec.register(own_program, Script {}, ["up"])
+    Exec.register(own_program, Script { code: 1 }, ["down"])
+    Exec.register(own_program, Script { steps: [:sleep(3s)] }, ["slow"])
+    Exec.register(own_program, Script { steps: [:sleep(24h)], ignores_signals: true }, ["hung"])
+    set_plan(groups)
+    scene()
+  })
+}
+
+// Makes the next runs of a program exit with these codes, after this long.
+fn play(program: Str, codes: [Int], time: Duration = 0s) {
+  for code in codes {
+    Exec.register_once(own_program, Script { code, steps: [:sleep(time)] }, [program])
+  }
+}
+
+// Returns the log of a run, which has to succeed.
+fn run_rounds(count: Int) -> Text {
+  result = run_command("run plan --data data --rounds {count}")
+  expect result.exit_code == 0
+  result.stderr
+}
+
+fn rows(command: Str) -> List<Text> {
+  run_command("{command} plan --data data").stdout
+    .lines()[1..]
+    .map(line => line.words().list().join(" "))
+}
+
+// The notices in a log, with their times cut to the second.
+fn logged(log: Str) -> List<Text> {
+  log.lines().filter(line => line.contains(": alert ")).map(line => {
+    line.replace("\"", "")
+      .words()
+      .map(word => if word.strip_prefix("time=2027-03-01T") is some(time) {
+        copy time[..8]
+      } else {
+        copy word
+      })
+      .join(" ")
+  })
+}
+
+test "an outage is logged once as it starts and once as it ends, with the figures of the time" {
+  with_plan([group("web", ["down"], page)], () => {
+    play("down", [1, 1, 0, 0, 1, 1, 1, 1, 1])
+    expect logged(run_rounds(9)) == [
+      "warn: alert firing group=web alert=page 09:00:00 long=2.00x short=2.00x remaining=-1",
+      "info: alert resolved group=web alert=page 09:00:20 long=1.34x short=1.34x remaining=-1",
+      "warn: alert firing group=web alert=page 09:01:20 long=1.56x short=1.56x remaining=-3",
+    ]
+    expect rows("alerts") == ["web page firing firing 1.50x 1.56x 1.56x"]
+  })
+}
+
+test "one quick failure among slower successes pages nobody" {
+  with_plan([group("api", ["down", "slow", "slow"], page), group("web", ["up"], page)], () => {
+    expect logged(run_rounds(2)).is_empty()
+    expect rows("alerts") == ["api page ok - 1.50x 0.67x 0.67x", "web page ok - 1.50x 0.00x 0.00x"]
+  })
+}
+
+test "a group is judged when its own round ends, whatever else is still running" {
+  with_plan([group("web", ["down"], page), group("api", ["hung"], "")], () => {
+    // The first round is still running when the second ends.
+    play("down", [0], 50s)
+    runner = start_command("run plan --data data --rounds 2")
+    wait(9s)
+    expect logged(runner.stderr()).is_empty()
+    wait(2s)
+    expect rows("alerts") == ["web page firing firing 1.50x 2.00x 2.00x"]
+    expect runner.wait_for_exit(2m) == 0
+    expect rows("alerts") == ["web page ok resolved 1.50x 1.00x 1.00x"]
+  })
+}
+
+test "notices are kept by name through a restart, a change of settings and a time out of the plan" {
+  with_plan([group("web", ["down"], page)], () => {
+    expect logged(run_rounds(1)).size == 1
+    set_plan([group("web", ["down"], page.replace("1.5", "1.2"))])
+    expect logged(run_rounds(1)).is_empty()
+    set_plan([group("web", ["up"], ""), group("api", ["down"], page)])
+    expect logged(run_rounds(3)).size == 1
+    set_plan([group("web", ["up"], page)])
+    expect rows("alerts") == ["web page ok firing 1.50x 0.80x 0.80x"]
+    expect logged(run_rounds(1))[0].starts_with("info: alert resolved group=web")
+  })
+}
+
+test "a long span keeps the windows that are older than every period" {
+  short_periods =
+    group("web", ["down"], page).replace("50,", `50, "period": "1m", "burn_period": "1m",`)
+  with_plan([short_periods], () => {
+    // These successes are loaded at the start, and hold the page back until the 61st failure.
+    write_file("data/2027-03-01T08:30:00Z.json", `{"length":60,"groups":{"web":{"good":20}}}`)
+    expect logged(run_rounds(61))
+      == ["warn: alert firing group=web alert=page 09:10:00 long=1.51x short=2.00x remaining=-4"]
+  })
+}
+
+test "a round isn't judged until it has been saved" {
+  with_plan([group("web", ["down"], page), group("api", ["hung"], "")], () => {
+    play("down", [1], 2s)
+    runner = start_command("run plan --data data")
+    wait(1s)
+    set_disk_fault(:full)
+    wait(30s)
+    expect logged(runner.stderr()).is_empty()
+    set_disk_fault(:ok)
+    expect runner.wait_for_exit(1m) == 1 and logged(runner.stderr()).size == 1
+    expect rows("alerts") == ["web page firing firing 1.50x 2.00x 2.00x"]
+  })
+}
