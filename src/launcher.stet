@@ -1,17 +1,18 @@
-// Starts a check's process. Finding and loading a program can hang, as on a dead mount, and a
-// process can't be timed until it has started. So the runner starts a copy of itself, which then
-// becomes the check's program, under the check's timeout.
+// Starts the process of a check, or of a `notify` in the same way. Finding and loading a program
+// can hang, as on a dead mount, and a process can't be timed until it has started. So the runner
+// starts a copy of itself, which then becomes the check's program, under the check's timeout.
 import exec
 
 // This is the running program, even if its file has since been replaced.
 pub const own_program = "/proc/self/exe"
 
 // In a tree, whatever a check starts is killed with it, even if the runner itself is killed.
-pub fn start(command: [Text]) -> exec.StartResult {
+pub fn start(command: [Text], variables: [exec.Variable]) -> exec.StartResult {
   var arguments: List<Text> = ["launch", "--"]
   arguments.extend(command)
   exec.start(exec.any_program(own_program, arguments), exec.Start {
     error: :pipe,
+    env: variables,
     group: :tree(0s),
   })
 }

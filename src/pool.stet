@@ -1,10 +1,12 @@
-// The checks that are running: their processes, and the attempts that their exits will finish.
+// The checks that are running: their processes, and the attempts that their exits will finish. The
+// `notify` commands run beside them, and have no attempt, so they give no event.
 import children { Children }
 import exec
 import tasks
 import ./launcher
 import ./ledger { Attempt, Outcome }
-import ./plan { Check }
+import ./notices { AlertName }
+import ./plan { Check, Words }
 import ./room { Room }
 
 // A check that has been counted as running, and is ready to start. `position` is its number in the
@@ -19,6 +21,15 @@ pub fn Round.of(attempt: Attempt) -> Round {
 }
 
 pub data Ended { attempt: Attempt, name: Text, result: exec.RunResult }
+
+// A `notify` that's ready to start. Like a check, it has a `position` of its own in the Room.
+pub data Delivery {
+  name: AlertName,
+  position: Size,
+  command: Words,
+  timeout: Duration,
+  variables: List<exec.Variable>,
+}
 
 // Only the exit matters, so a check that writes nothing counts like any other.
 pub fn outcome_of(status: exec.ExitStatus) -> Outcome {
@@ -42,21 +53,30 @@ const stop_options = exec.StopOptions { grace: 0s, error_bytes: 300 }
 
 const no_room = exec.RunResult { status: :failed(:too_many) }
 
-// What starting a check's process takes. A check can overlap its own earlier run, so each run has a
-// new key.
-data Order { key: Int, position: Size, check: Check }
+// A check can overlap its own earlier run, so each run has a new number. A `notify` can't.
+type Key = check(Int) | notify(AlertName)
+
+// What starting a process takes.
+data Order {
+  key: Key,
+  position: Size,
+  command: Words,
+  timeout: Duration,
+  variables: List<exec.Variable> = [],
+}
 
 data Watched { position: Size, deadline: MonotonicTime }
 
 type Processes {
   room: Room,
-  children: Children<Int> = Children<Int>.new(0),
-  watched: Map<Int, Watched> = Map(),
+  children: Children<Key> = Children<Key>.new(0),
+  watched: Map<Key, Watched> = Map(),
   exits: Deque<(Int, exec.RunResult)> = Deque(),
+  notify_exits: Deque<(AlertName, exec.RunResult)> = Deque(),
 }
 
 fn Processes.add(edit self, order: Order, take started: exec.StartResult, began: MonotonicTime) {
-  deadline = began + order.check.timeout.duration
+  deadline = began + order.timeout
   time_left = max(deadline - Clock.monotonic(), 0s)
   if not @children.add(order.key, started, time_left, stop_options) { panic("each key is new") }
   @watched[order.key] = Watched { position: order.position, deadline }
@@ -69,7 +89,11 @@ fn Processes.poll(edit self) {
     :exited(key, result) = event else continue
     Watched { position, deadline } = @watched.swap_remove(key) else panic("a process exits once")
     @room.leave(position)
-    @exits.push_back((key, judge(result, Clock.monotonic(), deadline)))
+    exit = judge(result, Clock.monotonic(), deadline)
+    match key {
+      :check(number) => @exits.push_back((number, exit))
+      :notify(name) => @notify_exits.push_back((name, exit))
+    }
   }
 }
 
@@ -85,13 +109,23 @@ fn judge(exit: exec.RunResult, seen: MonotonicTime, deadline: MonotonicTime) -> 
   }
 }
 
-pub type Pool { processes: Processes, running: Map<Int, Launch>, next_key: Int }
+pub type Pool {
+  processes: Processes,
+  running: Map<Int, Launch>,
+  next_key: Int,
+  sending: Set<AlertName> = Set(),
+}
 
 pub fn Pool.new(take room: Room) -> Pool {
   Pool { processes: Processes { room }, running: Map(), next_key: 0 }
 }
 
 pub fn Pool.size(self) -> Size { @running.size }
+
+pub fn Pool.is_empty(self) -> Bool { @running.is_empty() and @sending.is_empty() }
+
+// Whether this alert has a `notify` that `next_sent` hasn't returned yet.
+pub fn Pool.is_sending(self, name: AlertName) -> Bool { @sending.has(name) }
 
 // The rounds that have a check which `next_ended` hasn't returned yet.
 pub fn Pool.running_rounds(self) -> Set<Round> {
@@ -124,19 +158,30 @@ fn Pool.admit(edit self, take launch: Launch) -> Order? {
     old launch.check,
   )
   claim if result is some(order) {
-    order == Order { key: old @next_key, position: old launch.position, check: old launch.check }
+    order.key == :check(old @next_key)
+      and order.position == old launch.position
+      and order.command == old launch.check.command
+      and order.timeout == old launch.check.timeout.duration
+      and order.variables.is_empty()
   }
 
   // A check that isn't running is always let in, and one that's turned away still ends.
   claim if (old @processes.room.runs)[old launch.position] == 0 { result is not none }
   claim if result is none { @processes.exits.last() == (old @next_key, no_room) }
 
-  order = Order { key: @next_key, position: launch.position, check: launch.check }
-  if @running.put(order.key, take launch) is not none { panic("each key is new") }
+  number = @next_key
+  order = Order {
+    key: :check(number),
+    position: launch.position,
+    command: launch.check.command,
+    timeout: launch.check.timeout.duration,
+  }
+
+  if @running.put(number, take launch) is not none { panic("each key is new") }
   @next_key += 1
   if @processes.room.enter(order.position) { return order }
 
-  @processes.exits.push_back((order.key, no_room))
+  @processes.exits.push_back((number, no_room))
   none
 }
 
@@ -147,16 +192,38 @@ pub fn Pool.start(edit self, take round: List<Launch>) {
     if @admit(take launch) is some(order) { orders.push(order) }
   }
 
+  @launch(orders)
+}
+
+// Starts these `notify` commands. An alert has one at a time, so its own place is always free.
+pub fn Pool.send(edit self, deliveries: [Delivery]) {
+  var orders = List<Order>()
+  for delivery in deliveries {
+    Delivery { name, position, command, timeout, variables } = delivery
+    if not (@sending.add(name) and @processes.room.enter(position)) {
+      panic("an alert sends one notice at a time")
+    }
+
+    orders.push(Order { key: :notify(name), position, command, timeout, variables })
+  }
+
+  @launch(orders)
+}
+
+fn Pool.launch(edit self, orders: [Order]) {
   for batch in orders.chunks(batch_size) {
     began = Clock.monotonic()
-    results = @watch_during(() => tasks.map(batch, order => launcher.start(order.check.command)))
+    results =
+      @watch_during(() => tasks.map(batch, order => launcher.start(order.command, order.variables)))
     for i, started in take results { @processes.add(batch[i], started, began) }
   }
 }
 
-// Waits until `next_ended` has something to return, or the task is canceled.
+// Waits until `next_ended` or `next_sent` has something to return, or the task is canceled.
 pub fn Pool.wait_for_exit(edit self) {
-  while @processes.exits.is_empty() and tasks.yield_now() { @processes.poll() }
+  while @processes.exits.is_empty() and @processes.notify_exits.is_empty() and tasks.yield_now() {
+    @processes.poll()
+  }
 }
 
 pub fn Pool.next_ended(edit self) -> Ended? {
@@ -177,13 +244,21 @@ pub fn Pool.next_ended(edit self) -> Ended? {
   Ended { attempt, name, result }
 }
 
-// Kills the checks that are still running. Each then ends as abandoned.
+// Returns an alert whose `notify` has ended, and how it did.
+pub fn Pool.next_sent(edit self) -> (AlertName, exec.RunResult)? {
+  (name, result) = try @processes.notify_exits.pop_front()
+  if not @sending.swap_remove(name) { panic("a process exits once") }
+  (name, result)
+}
+
+// Kills the commands that are still running. Each then ends as abandoned.
 pub fn Pool.abandon_all(edit self) {
-  for key in @running.keys() { @processes.children.stop(key) }
+  for key in @running.keys() { @processes.children.stop(:check(key)) }
+  for name in @sending { @processes.children.stop(:notify(name)) }
 }
 
 pub fn Pool.close(take self) {
-  require @running.is_empty()
+  require @is_empty()
 
   Pool { running, .. } = take self
   for _, _launch in take running { panic("no check is running") }

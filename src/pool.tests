@@ -83,3 +83,45 @@ test "abandoning the checks leaves alone one that has already exited" {
 
   expect outcomes == [("silent", :good), ("late", :abandoned)]
 }
+
+// Each of these alerts is named after the program that it runs, with a timeout of 5 s.
+fn send_each(programs: [Text], meanwhile: fn(edit Pool)) -> List<(Text, Outcome)> {
+  var pool = Pool.new(Room.new(programs.size, 64 + 4 * programs.size))
+  var deliveries = List<Delivery>()
+  for position, program in programs {
+    deliveries.push(Delivery {
+      name: AlertName { group: "site", alert: program },
+      position,
+      command: [program],
+      timeout: 5s,
+      variables: [exec.Variable { name: "WHO", value: program }],
+    })
+  }
+
+  pool.send(deliveries)
+  meanwhile(edit pool)
+  var outcomes = List<(Text, Outcome)>()
+  while not pool.is_empty() {
+    pool.wait_for_exit()
+    while pool.next_sent() is some((name, result)) {
+      outcomes.push((name.alert, outcome_of(result.status)))
+    }
+  }
+
+  had_events = not pool.processes.exits.is_empty()
+  pool.close()
+  expect not had_events
+  outcomes
+}
+
+test "each notify ends once with no event, and one that hangs holds up no other" {
+  expect send_each(["late", "broken", "missing", "silent"], _ => {})
+    == [("missing", :failed), ("silent", :good), ("broken", :failed), ("late", :timed_out)]
+  expect Exec.signals == [:kill]
+  expect Exec.start_settings.map(start => start.env[0].value)
+    == ["late", "broken", "missing", "silent"]
+}
+
+test "abandoning kills a notify too" {
+  expect send_each(["late"], pool => pool.abandon_all()) == [("late", :abandoned)]
+}
