@@ -1,21 +1,34 @@
 // The runner's alerts: when each is judged, and what then has to be logged and sent.
+import exec { Variable }
 import logging
 import ./alert
 import ./ledger { Attempt }
 import ./notices { AlertName, Notice }
 import ./plan { Alert, Group, Plan }
-import ./pool { Pool, Round }
+import ./pool { Delivery, Pool, Round }
 import ./report { Standing }
 import ./store { Store }
 
 pub type Pager {
+  // The position of each `notify` in the pool's Room, after those of the checks.
+  positions: Map<AlertName, Size>,
   // The rounds that have started and haven't been judged, in the groups that have alerts.
   rounds: Set<Round> = Set(),
   // The new notices, which are logged once they're saved.
   unlogged: List<(AlertName, Notice)> = [],
+  // The notices that a judging found undelivered, which are sent once they're saved.
+  due: Map<AlertName, Delivery> = Map(),
 }
 
-pub fn Pager.new() -> Pager { Pager {} }
+pub fn Pager.new(plan: Plan) -> Pager {
+  var positions = Map<AlertName, Size>()
+  first = plan.check_count()
+  for i, (group, name) in plan.notifying_alerts() {
+    positions[AlertName { group, alert: name }] = first + i
+  }
+
+  Pager { positions }
+}
 
 // Notes that a check has started, so that its group is judged when its round ends.
 pub fn Pager.expect_end_of(edit self, plan: Plan, attempt: Attempt) {
@@ -36,7 +49,15 @@ pub fn Pager.take_ended(edit self, pool: Pool) -> Set<Text> {
   groups
 }
 
-pub fn Pager.judge(edit self, edit store: Store, plan: Plan, groups: Set<Text>, now: Moment) {
+// Judges each alert of these groups.
+pub fn Pager.judge(
+  edit self,
+  edit store: Store,
+  pool: Pool,
+  plan: Plan,
+  groups: Set<Text>,
+  now: Moment,
+) {
   proved require plan.is_covered_by(store.ledger, now)
   proved require plan.has_alerts_covered_by(store.ledger, now)
 
@@ -44,7 +65,7 @@ pub fn Pager.judge(edit self, edit store: Store, plan: Plan, groups: Set<Text>, 
     if not groups.has(group_name) { continue }
     for alert_name, settings in group.alerts {
       name = AlertName { group: group_name, alert: alert_name }
-      @judge_alert(edit store, name, group, settings, now)
+      if not pool.is_sending(name) { @judge_alert(edit store, name, group, settings, now) }
     }
   }
 }
@@ -76,10 +97,31 @@ fn Pager.judge_alert(
     @unlogged.push((name, notice))
   }
 
-  if store.notices.last(name) is some(last) and not last.is_delivered and settings.notify is none {
-    store.mark_delivered(name)
+  last = store.notices.last(name) else return
+  if last.is_delivered { return }
+  command = settings.notify else return store.mark_delivered(name)
+  @due[name] = Delivery {
+    name,
+    position: @positions[name],
+    command,
+    timeout: settings.timeout.duration,
+    variables: variables_of(name, last),
   }
 }
+
+fn variables_of(name: AlertName, notice: Notice) -> List<Variable> {
+  [
+    Variable { name: "BUDGET_GROUP", value: name.group },
+    Variable { name: "BUDGET_ALERT", value: name.alert },
+    Variable { name: "BUDGET_STATE", value: notice.kind.name },
+    Variable { name: "BUDGET_TIME", value: "{notice.time}" },
+    Variable { name: "BUDGET_LONG", value: "{notice.long}" },
+    Variable { name: "BUDGET_SHORT", value: "{notice.short}" },
+    Variable { name: "BUDGET_REMAINING", value: "{notice.remaining}" },
+  ]
+}
+
+pub fn Pager.send_due(edit self, edit pool: Pool) { pool.send(replace(edit @due, Map()).values()) }
 
 // Call this only once the notices are saved, so that a crash can't make the log repeat one.
 pub fn Pager.log_notices(edit self) {

@@ -4,6 +4,7 @@ import exec { Script }
 import server/scenarios {
   move_clock, power_loss, read_file, run_command, set_disk_fault, start_command, wait, write_file,
 }
+import unix { Process }
 import ./launcher { own_program }
 import ./main
 
@@ -11,6 +12,11 @@ with scenarios
 
 // Under an objective of 50, this fires while over three quarters of the events are bad.
 const page = `"page": {"burn": 1.5, "long": "1h", "short": "5m"}`
+
+// The same, with a `notify` that runs one of the programs below.
+fn paging(name: Str, program: Str) -> Text {
+  page.replace("page", name).replace("}", ", \"notify\": [\"{program}\"], \"timeout\": \"25s\"}")
+}
 
 // A group whose checks each run one of the programs below, every 10 s.
 fn group(name: Str, programs: [Str], alerts: Str) -> Text {
@@ -33,6 +39,7 @@ fn with_plan(groups: [Text], scene: fn()) {
     Exec.only_scripts = true
     Exec.register(own_program, Script {}, ["up"])
     Exec.register(own_program, Script { code: 1 }, ["down"])
+    Exec.register(own_program, Script {}, ["tell"])
     Exec.register(own_program, Script { steps: [:sleep(3s)] }, ["slow"])
     Exec.register(own_program, Script { steps: [:sleep(24h)], ignores_signals: true }, ["hung"])
     set_plan(groups)
@@ -143,4 +150,117 @@ test "a round isn't judged until it has been saved" {
     expect runner.wait_for_exit(1m) == 1 and logged(runner.stderr()).size == 1
     expect rows("alerts") == ["web page firing firing 1.50x 2.00x 2.00x"]
   })
+}
+
+// What each `notify` was told: its group, alert, state, time, two rates and remaining budget.
+fn told() -> List<Text> {
+  Exec.start_settings.filter(start => not start.env.is_empty()).map(start => {
+    start.env
+      .map(variable => {
+        if variable.value.strip_prefix("2027-03-01T") is some(time) {
+          copy time[..8]
+        } else {
+          copy variable.value
+        }
+      })
+      .join(" ")
+  })
+}
+
+test "a notice waits for the next run if its notify hangs, and keeps the figures it was made with" {
+  api = group("api", ["down", "slow", "slow", "slow"], paging("page", "tell"))
+  with_plan([group("web", ["down"], paging("page", "hung")), api], () => {
+    log = run_rounds(2)
+    expect log.count(`warn: notify killed at its timeout group="web" alert="page"`) == 1
+    expect rows("report") == ["web 50% 0 2 0 1 -1 2.00x", "api 50% 6 2 0 4 2 0.50x"]
+    expect rows("alerts")
+      == ["web page firing undelivered 1.50x 2.00x 2.00x", "api page ok - 1.50x 0.50x 0.50x"]
+
+    set_plan([group("web", ["up"], paging("page", "tell"))])
+    expect logged(run_rounds(3)).size == 1
+    expect rows("alerts") == ["web page ok resolved 1.50x 0.80x 0.80x"]
+    expect told() == [
+      "web page firing 09:00:00 2.00x 2.00x -1",
+      "web page firing 09:00:00 2.00x 2.00x -1",
+      "web page resolved 09:00:35 1.00x 1.00x 0",
+    ]
+  })
+}
+
+test "a notify that fails is logged and tried at each judging, and no new notice overtakes it" {
+  with_plan([group("web", ["up"], paging("page", "tell"))], () => {
+    play("up", [1])
+    Exec.register_once(own_program, Script { code: 7, steps: [:stderr("no route\n")] }, ["tell"])
+    play("tell", [1])
+    log = run_rounds(5)
+    expect log.count(`warn: notify exited with 7 group="web" alert="page" stderr="no route"`) == 1
+    expect logged(log).size == 2
+    expect told()
+      == List<Text>.filled(3, "web page firing 09:00:00 2.00x 2.00x -1")
+        + ["web page resolved 09:00:30 0.50x 0.50x 1"]
+  })
+}
+
+test "an undelivered notice isn't sent once its alert has gone, and needs no notify once that has" {
+  with_plan([group("web", ["down"], paging("page", "missing"))], () => {
+    expect run_rounds(1).contains("warn: notify couldn't start")
+    set_plan([group("web", ["up"], paging("other", "tell"))])
+    _ = run_rounds(1)
+    set_plan([group("web", ["up"], page)])
+    expect rows("alerts") == ["web page ok undelivered 1.50x 1.00x 1.00x"]
+    _ = run_rounds(1)
+    expect rows("alerts") == ["web page ok firing 1.50x 0.67x 0.67x"] and told().size == 1
+  })
+}
+
+test "each notify counts as a check toward the open files, and one that hangs holds up nothing" {
+  alerts = [paging("a", "hung"), page, paging("b", "tell")].join(",")
+  with_plan([group("web", ["down", "down"], alerts)], () => {
+    Process.resource_limit.answer_next(:ok(79, 79))
+    refused = run_command("run plan --data data --rounds 4")
+    expect refused.exit_code == 2 and refused.stderr.contains("need 80 open files")
+
+    // This leaves no spare place.
+    Process.resource_limit.answer_next(:ok(80, 80))
+    expect not run_rounds(4).contains("couldn't start")
+    expect told().map(line => copy line[..5]) == ["web a", "web b", "web a"]
+    expect rows("report") == ["web 50% 0 8 0 4 -4 2.00x"]
+  })
+}
+
+test "an ordinary stop judges the last round, and waits for its notify" {
+  with_plan([group("web", ["down"], paging("page", "slow"))], () => {
+    play("down", [1], 5s)
+    runner = start_command("run plan --data data")
+    wait(1s)
+    runner.signal(each(:term, :int, :hup))
+    wait(6s)
+    runner.signal(each(:term, :hup))
+    expect rows("alerts") == ["web page firing undelivered 1.50x 2.00x 2.00x"]
+    expect runner.wait_for_exit(2s) == 0 and Exec.signals.is_empty()
+    expect rows("alerts") == ["web page firing firing 1.50x 2.00x 2.00x"]
+  })
+}
+
+test "a further Ctrl-C kills a notify and starts no more, and the next run sends both notices" {
+  with_plan(
+    [
+      group("web", ["down"], paging("page", "tell")),
+      group("api", ["hung"], paging("page", "tell")),
+    ],
+    () => {
+      play("tell", [0], 20s)
+      runner = start_command("run plan --data data")
+      for _ in 0..2 {
+        wait(1s)
+        runner.signal(:int)
+      }
+
+      expect runner.wait_for_exit(1s) == 0 and Exec.signals == [:kill, :kill] and told().size == 1
+      expect rows("alerts").all(row => row.contains("firing undelivered"))
+      _ = run_rounds(1)
+      expect told()[1..]
+        == ["web page firing 09:00:00 2.00x 2.00x -1", "api page firing 09:00:02 2.00x 2.00x -1"]
+    },
+  )
 }

@@ -56,6 +56,13 @@ pub fn parse(text: [u8]) -> Plan { json.decode_strict<Plan>(text) }
 
 pub fn Plan.check_count(self) -> Size { @groups.values().sum(group => group.checks.size) }
 
+// The alerts that have a `notify`, each as its group's name and its own.
+pub fn Plan.notifying_alerts(self) -> List<(Text, Text)> {
+  @groups.entry_list().flat_map(group => group.value.alerts.filter_map((name, alert) => {
+    if alert.notify is none { none } else { (group.key, name) }
+  }))
+}
+
 // How far back any group's figures reach.
 fn Plan.longest_period(self) -> Duration {
   claim every _, group in @groups {

@@ -1,5 +1,6 @@
 // Shares out the runner's open files among its checks. Each check has a place of its own, so those
-// that hang and pile up can only use the spare ones, and never keep another from starting.
+// that hang and pile up can only use the spare ones, and never keep another from starting. Each
+// `notify` counts as one more check.
 
 // A running check has a pipe for its errors, and three more for watching its processes.
 const files_per_run = 4

@@ -6,7 +6,8 @@ import logging
 import sockets { SignalQueue }
 import tasks
 import unix
-import ./ledger { Attempt, Ledger }
+import ./ledger { Ledger }
+import ./notices { AlertName }
 import ./pager { Pager }
 import ./plan { Check, Plan }
 import ./pool { Ended, Launch, Pool }
@@ -41,12 +42,13 @@ type Runner {
   schedule: Schedule,
   began: MonotonicTime,
   pool: Pool,
-  pager: Pager = Pager.new(),
+  pager: Pager,
   rounds_left: Int?,
   // The windows that have had a round since their last summary.
   open_windows: Set<Moment> = Set(),
   is_stopping: Bool = false,
   was_signaled: Bool = false,
+  is_abandoning: Bool = false,
   has_failed: Bool = false,
 }
   claim every job in @jobs { job.is_in(@plan) }
@@ -54,8 +56,8 @@ type Runner {
 // `is_saved` is false if the data folder failed, which has been logged.
 pub data Ending { is_saved: Bool, was_signaled: Bool }
 
-// Runs the plan for that many rounds or until a signal, and then waits for the checks that are
-// running.
+// Runs the plan for that many rounds or until a signal, and then waits for the checks and the
+// `notify` commands that are running.
 pub fn run(
   plan: Plan,
   edit store: Store,
@@ -74,6 +76,7 @@ pub fn run(
     schedule,
     began: Clock.monotonic(),
     pool: Pool.new(room),
+    pager: Pager.new(plan),
     rounds_left: rounds,
   }
 
@@ -81,8 +84,9 @@ pub fn run(
     if not runner.is_stopping { runner.start_round(edit store) }
     runner.record_exits(edit store)
     runner.judge_alerts(edit store)
+    runner.send_notices(store)
     runner.close_windows(edit store)
-    if runner.is_stopping and runner.pool.size() == 0 { break }
+    if runner.is_stopping and runner.pool.is_empty() { break }
     if runner.wait(store.ledger, signals) is some(signal) { runner.handle(signal) }
   }
 
@@ -178,6 +182,7 @@ fn Runner.record_exits(edit self, edit store: Store) {
   claim store.unsaved.is_empty() or @has_failed
 
   while @pool.next_ended() is some(ended) { record(edit store, take ended) }
+  while @pool.next_sent() is some((name, result)) { record_delivery(edit store, name, result) }
   @save(edit store)
 }
 
@@ -191,8 +196,17 @@ fn record(edit store: Store, take ended: Ended) {
   )
 
   Ended { attempt, name, result } = take ended
-  log_if_bad(attempt, name, result)
+  log_if_bad("check", result, [
+    ("group", "{attempt.group}"),
+    ("check", "{name}"),
+    ("started", "{attempt.started}"),
+  ])
   store.finish(take attempt, pool.outcome_of(result.status))
+}
+
+fn record_delivery(edit store: Store, name: AlertName, result: exec.RunResult) {
+  log_if_bad("notify", result, [("group", "{name.group}"), ("alert", "{name.alert}")])
+  if result.status is :exited(0) { store.mark_delivered(name) }
 }
 
 fn Runner.save(edit self, edit store: Store) {
@@ -210,8 +224,13 @@ fn Runner.judge_alerts(edit self, edit store: Store) {
 
   now = Clock.now()
   if not @load(edit store, now) { return }
-  @pager.judge(edit store, @plan, groups, now)
+  @pager.judge(edit store, @pool, @plan, groups, now)
   @save(edit store)
+}
+
+// A notice is on the disk before it's sent, so a crash can't make the next runner contradict it.
+fn Runner.send_notices(edit self, store: Store) {
+  if store.is_saved() and not @is_abandoning { @pager.send_due(edit @pool) }
 }
 
 // Starts no more checks. The running ones go on, and each later save tries again to record them.
@@ -277,29 +296,26 @@ fn Runner.handle(edit self, signal: unix.SignalKind) {
       ("running", @pool.size()),
     ])
   } else if signal is :int {
+    @is_abandoning = true
     @pool.abandon_all()
   }
 }
 
-fn log_if_bad(attempt: Attempt, name: Str, result: exec.RunResult) {
+fn log_if_bad(command: LogLine, result: exec.RunResult, take about: List<(LogLine, LogLine)>) {
   message: LogLine = match result.status {
     :exited(0) => return
-    :exited(code) => "check exited with {code}"
-    :killed(signal) => "check died of signal {signal}"
-    :timed_out if result.stop_result is none => "check wasn't seen to end by its timeout"
-    :timed_out => "check killed at its timeout"
-    :canceled => "check abandoned"
-    :not_runnable => "check couldn't start: it isn't a program"
-    :failed(reason) => "check couldn't start: {reason}"
-    :needs_terminal => "check killed for using the terminal"
-    :too_large => "check killed for writing too much"
+    :exited(code) => "{command} exited with {code}"
+    :killed(signal) => "{command} died of signal {signal}"
+    :timed_out if result.stop_result is none => "{command} wasn't seen to end by its timeout"
+    :timed_out => "{command} killed at its timeout"
+    :canceled => "{command} abandoned"
+    :not_runnable => "{command} couldn't start: it isn't a program"
+    :failed(reason) => "{command} couldn't start: {reason}"
+    :needs_terminal => "{command} killed for using the terminal"
+    :too_large => "{command} killed for writing too much"
   }
 
-  var fields: List<(LogLine, LogLine)> = [
-    ("group", "{attempt.group}"),
-    ("check", "{name}"),
-    ("started", "{attempt.started}"),
-  ]
+  var fields = about
   errors = result.error.trim()
   if not errors.is_empty() { fields.push(("stderr", "{errors.utf8_lossy()}")) }
   logging.warn(message, fields)
