@@ -4,6 +4,7 @@ import exec { Script }
 import server/scenarios {
   move_clock, power_loss, read_file, run_command, set_disk_fault, start_command, wait, write_file,
 }
+import io
 import unix { Process }
 import ./launcher { own_program }
 import ./main
@@ -263,4 +264,91 @@ test "a further Ctrl-C kills a notify and starts no more, and the next run sends
         == ["web page firing 09:00:00 2.00x 2.00x -1", "api page firing 09:00:02 2.00x 2.00x -1"]
     },
   )
+}
+
+test "a notice that can't be saved is neither logged nor sent until it has been" {
+  with_plan([group("web", ["down"], paging("page", "tell")), group("api", ["hung"], "")], () => {
+    play("down", [1], 2s)
+    runner = start_command("run plan --data data")
+    wait(1s)
+    io.make_folders("data/notices.json")
+    wait(30s)
+    expect runner.stderr().contains("the data folder failed")
+    expect logged(runner.stderr()).is_empty() and Exec.calls.size == 2
+
+    recovers = each(true, false)
+    if recovers { io.remove("data/notices.json") }
+    expect runner.wait_for_exit(1m) == 1
+    expect logged(runner.stderr()).size == Int(recovers) and told().size == Int(recovers)
+    expect rows("report") == ["web 50% 0 1 0 0 -1 2.00x", "api 50% 0 1 0 0 -1 2.00x"]
+  })
+}
+
+test "a data folder that hangs on the notices doesn't keep a check or a notify from being timed" {
+  alerts = paging("a", "slow") + "," + paging("b", "hung")
+  with_plan([group("web", ["down"], alerts), group("api", ["hung"], "")], () => {
+    runner = start_command("run plan --data data --rounds 1")
+    wait(1s)
+    set_disk_fault(:stalled("data"))  // The next save has only the first alert's delivery.
+    wait(65s)
+    expect Exec.signals == [:kill, :kill] and runner.exit_code() is none
+    set_disk_fault(:ok)
+    expect runner.wait_for_exit(1m) == 0
+    expect rows("alerts")
+      == ["web a firing firing 1.50x 2.00x 2.00x", "web b firing undelivered 1.50x 2.00x 2.00x"]
+  })
+}
+
+// Runs until an outage is well over, and checks that each notice which was logged, saved or sent
+// has been delivered in its turn. Returns the number of times that one was sent again.
+fn settle(log: Str) -> Int {
+  set_plan([group("web", ["up"], paging("page", "tell"))])
+  made = logged(log + run_rounds(6))
+  var sent = told()
+  sent.dedup()
+  for i, line in sent {
+    expect line.contains(if i % 2 == 0 { " firing " } else { " resolved " })
+  }
+
+  for line in made {
+    words = line.words().list()
+    expect sent.any(notice => notice.contains(" {words[2]} {words[5]} "))
+  }
+
+  expect sent.size % 2 == 0 and made.size <= sent.size
+  expect rows("alerts")[0]
+    .starts_with(if sent.is_empty() { "web page ok - " } else { "web page ok resolved " })
+  told().size - sent.size
+}
+
+test "at whatever step a kill or a power cut comes, no notice is lost, and only one in flight is repeated" {
+  with_plan([group("web", ["up"], paging("page", "tell"))], () => {
+    play("up", [1])
+    set_disk_fault(:slow(1s))
+    runner = start_command("run plan --data data --rounds 2")
+    wait(each(0..40) * 1s + 500ms)
+    if each(true, false) { runner.signal(:kill) } else { power_loss() }
+    set_disk_fault(:ok)
+    wait(1s)
+
+    // What this shows has to outlast another power cut.
+    shown = rows("alerts")
+    power_loss()
+    expect rows("alerts") == shown
+    is_waiting = shown.any(row => row.contains("undelivered"))
+    had_told = told().size
+    expect settle(runner.stderr()) <= Int(is_waiting)
+    if is_waiting { expect told().size > had_told }
+  })
+}
+
+test "whatever fails, notices alternate and none is lost" {
+  with_plan([group("web", ["up"], paging("page", "tell"))], () => {
+    play("up", [1])
+    result = simulate(() => run_command("run plan --data data --rounds 2"))
+
+    // A notice is sent again only after a failure of its notify or of the runner.
+    expect settle(result.stderr)
+      <= result.stderr.count("warn: notify ") + Int(result.exit_code != 0)
+  })
 }
