@@ -36,6 +36,8 @@ pub fn Reading.of(
     threshold.units * (1_000_000 - objective.units) >= 1_000_000 * 100
   }
 
+  proof rounding_is_harmless(objective, threshold, long)
+  proof rounding_is_harmless(objective, threshold, short)
   long_burn = Burn.of(objective, long)
   short_burn = Burn.of(objective, short)
   state: State = if short_burn is :no_events {
@@ -49,13 +51,17 @@ pub fn Reading.of(
   Reading { state, long: long_burn, short: short_burn }
 }
 
-// A rate is rounded up to a threshold's two places, so the rounding never changes the answer.
 fn is_above(burn: Burn, threshold: Threshold) -> Bool {
   match burn {
     :no_events => false
     :rate(rate) => rate > threshold
     :unbounded => true
   }
+}
+
+// A rate is rounded up to a threshold's two places, so the rounding never changes the answer.
+proof fn rounding_is_harmless(objective: Objective, threshold: Threshold, events: Totals) {
+  claim is_above(Burn.of(objective, events), threshold) == burns_above(events, objective, threshold)
 }
 
 // Reads one of a group's alerts from the group's events in its two spans.
