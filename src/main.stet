@@ -15,6 +15,7 @@ import ./report
 import ./room { Room }
 import ./runner
 import ./store { Store }
+import ./pager
 
 // Runs synthetic checks, and keeps each group's error budget.
 type Command =
@@ -66,6 +67,12 @@ claim never uses runner.count_round except [runner.Runner.start_round]
 claim never uses pool.Pool.start except [runner.Runner.start_round]
 claim never uses Store.withdraw except [runner.Runner.start_round]
 claim never uses Store.finish except [runner.record]
+
+// The pager's and the runner's claims cover every way that a notice is made, sent or delivered.
+claim never uses Store.add_notice except [pager.Pager.judge_alert]
+claim never uses pager.Pager.judge_alert except [runner.Runner.judge_alerts]
+claim never uses pool.Pool.send except [runner.Runner.send_notices]
+claim never uses Store.mark_delivered except [pager.Pager.judge_alert, runner.record_delivery]
 
 fn open_file_limit() -> Int {
   if Process.resource_limit(:files) is :ok(limit, _) { limit } else { unix.unlimited }

@@ -46,7 +46,8 @@ pub type Notices { groups: Map<Text, Map<Text, Notice>> }
 
 pub Notices is Json { is_saved = true }
 
-spec fn is_step(before: Notice?, after: Notice?) -> Bool {
+// Whether an alert's last notice has stayed, been delivered, or been followed in its turn.
+pub spec fn is_step(before: Notice?, after: Notice?) -> Bool {
   notice = after else return before is none
   before == notice
     or (before is some(sent) and notice == Notice { ..sent, is_delivered: true })

@@ -37,6 +37,18 @@ pub fn Pager.expect_end_of(edit self, plan: Plan, attempt: Attempt) {
 
 // Returns the groups that have a round whose checks have all ended since the last call.
 pub fn Pager.take_ended(edit self, pool: Pool) -> Set<Text> {
+  claim every group in result {
+    any round in old @rounds { round.group == group and not pool.is_running(round) }
+  }
+
+  claim every round in old @rounds {
+    if pool.is_running(round) {
+      @rounds.has(round)
+    } else {
+      result.has(round.group) and not @rounds.has(round)
+    }
+  }
+
   var groups = Set<Text>()
   if @rounds.is_empty() { return groups }
 
@@ -81,6 +93,30 @@ fn Pager.judge_alert(
   proved require store.ledger.covers(group.period.duration, now)
   proved require store.ledger.covers(group.burn_period.duration, now)
   proved require store.ledger.covers(settings.long.duration, now)
+
+  // A notice is made exactly when the alert's state calls for one, with the figures as they are
+  // now.
+  spec found = alert.read((old store).ledger, name.group, group.objective, settings, now)
+  spec wanted = notices.kind_after((old store).notices.last(name), found.state)
+  claim (Store.add_notice called) == (wanted is not none)
+  claim if wanted is some(kind) {
+    store.notices.last(name) == Notice {
+      kind,
+      time: now,
+      long: found.long,
+      short: found.short,
+      remaining: Standing.of(old store.ledger, name.group, group, now).budget.remaining,
+      is_delivered: settings.notify is none,
+    }
+  }
+
+  // A judging never passes a notice off as delivered, and leaves none waiting that isn't due.
+  claim if settings.notify is not none { Store.mark_delivered never called }
+  claim if store.notices.last(name) is some(waiting) and not waiting.is_delivered {
+    @due.get(name) is some(delivery)
+      and delivery.name == name
+      and settings.notify == delivery.command
+  }
 
   reading = alert.read(store.ledger, name.group, group.objective, settings, now)
   if notices.kind_after(store.notices.last(name), reading.state) is some(kind) {

@@ -127,8 +127,16 @@ pub fn Pool.is_empty(self) -> Bool { @running.is_empty() and @sending.is_empty()
 // Whether this alert has a `notify` that `next_sent` hasn't returned yet.
 pub fn Pool.is_sending(self, name: AlertName) -> Bool { @sending.has(name) }
 
-// The rounds that have a check which `next_ended` hasn't returned yet.
+// Whether this round has a check that `next_ended` hasn't returned yet.
+pub spec fn Pool.is_running(self, round: Round) -> Bool {
+  any _, launch in @running {
+    launch.attempt.group == round.group and launch.attempt.started == round.started
+  }
+}
+
 pub fn Pool.running_rounds(self) -> Set<Round> {
+  claim every round: Round { result.has(round) == @is_running(round) }
+
   var rounds = Set<Round>()
   for _, launch in @running { rounds.add(Round.of(launch.attempt)) }
   rounds

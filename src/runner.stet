@@ -204,9 +204,14 @@ fn record(edit store: Store, take ended: Ended) {
   store.finish(take attempt, pool.outcome_of(result.status))
 }
 
-fn record_delivery(edit store: Store, name: AlertName, result: exec.RunResult) {
-  log_if_bad("notify", result, [("group", "{name.group}"), ("alert", "{name.alert}")])
-  if result.status is :exited(0) { store.mark_delivered(name) }
+fn record_delivery(edit store: Store, name: AlertName, exit: exec.RunResult) {
+  // Only a success delivers a notice, and no exit of `notify` gives an event.
+  claim (Store.mark_delivered called) == (exit.status is :exited(0))
+  claim before Store.mark_delivered(_, marked) { marked == name }
+  claim identical(store.ledger, old store.ledger)
+
+  log_if_bad("notify", exit, [("group", "{name.group}"), ("alert", "{name.alert}")])
+  if exit.status is :exited(0) { store.mark_delivered(name) }
 }
 
 fn Runner.save(edit self, edit store: Store) {
@@ -217,6 +222,10 @@ fn Runner.save(edit self, edit store: Store) {
 // Judges each group whose checks from one round have all ended and been saved.
 fn Runner.judge_alerts(edit self, edit store: Store) {
   proved require store.ledger.length == @plan.window.duration
+  claim if not (old store).is_saved() { Pager.judge never called }
+  claim before Pager.judge(_, _, _, _, groups, _) {
+    last Pager.take_ended returned ended and ended == groups
+  }
 
   if not store.is_saved() { return }
   groups = @pager.take_ended(@pool)
@@ -230,6 +239,9 @@ fn Runner.judge_alerts(edit self, edit store: Store) {
 
 // A notice is on the disk before it's sent, so a crash can't make the next runner contradict it.
 fn Runner.send_notices(edit self, store: Store) {
+  claim (Pager.send_due called)
+    == (store.unsaved.is_empty() and not store.has_unsaved_notices and not old @is_abandoning)
+
   if store.is_saved() and not @is_abandoning { @pager.send_due(edit @pool) }
 }
 

@@ -169,6 +169,14 @@ fn notices_path(folder: Path) -> Path { "{folder}/{notices_file}" }
 
 // A folder has no such file until its first notice.
 pub fn read_notices(folder: Path) -> Notices {
+  claim if succeeds and io.read returned _ {
+    any io.read(path, _) returned contents {
+      path == notices_path(folder)
+        and json.decode_strict<Notices>(contents) returns saved
+        and identical(saved, result)
+    }
+  }
+
   contents = io.read(notices_path(folder)) catch io.Error { reason: :missing, .. } {
     return Notices.new()
   }
@@ -218,12 +226,23 @@ pub type Store {
         and (not old @has_unsaved_notices or write_notices returned _))
   }
 
+  // They're only ever changed by their own rules.
+  claim every method {
+    every name: AlertName {
+      notices.is_step((old @notices).last(name), @notices.last(name))
+    }
+  }
+
 const end_of_time = Moment.epoch() + (1 << 59) * 1us
 
 pub fn Store.open(folder: Path, length: WindowLength) -> Store {
   // No window passes for loaded until it has been read.
   claim if succeeds {
     every window: Moment { window <= result.ledger.loaded_from }
+  }
+
+  claim if succeeds {
+    last read_notices returned saved and identical(saved, result.notices)
   }
 
   io.make_folders(folder)
