@@ -37,7 +37,7 @@ pub fn Reading.of(
   }
 
   proof rounding_is_harmless(objective, threshold, long)
-  proof rounding_is_harmless(objective, threshold, short)
+  proof rounding_is_harmless(objective, threshold, short)  // Both spans rest on the same fact.
   long_burn = Burn.of(objective, long)
   short_burn = Burn.of(objective, short)
   state: State = if short_burn is :no_events {

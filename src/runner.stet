@@ -215,6 +215,8 @@ fn record_delivery(edit store: Store, name: AlertName, exit: exec.RunResult) {
 }
 
 fn Runner.save(edit self, edit store: Store) {
+  claim store.is_saved() or @has_failed
+
   @pool.watch_during(() => store.save()) catch e { return @give_up("{e}") }
   @pager.log_notices()
 }
