@@ -93,3 +93,4 @@ The owner has accepted these exceptions:
   nothing, and goes on from its last notice if it comes back.
 - After a further Ctrl-C, the abandoned rounds are still judged. A notice that needs `notify` is then
   left undelivered for the next run, as is one whose `notify` was killed.
+- A variable can't hold a NUL, so `notify` always fails to start if its group's or alert's name has one.
