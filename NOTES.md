@@ -1,16 +1,14 @@
 # Notes
 
 ## Open questions about the spec
-- **Should a plan be refused if an alert's `short` span can't see its group's checks?** Here it isn't,
-  since the ticket gives no such limit. Events are filed by start time, so a check that hangs for
-  longer than `short` may have left the span by the time it's judged. If it hangs for longer than
-  `short` and a window together it always has, and its timeouts alone page nobody.
-- **Should a judging leave out rounds that are still running?** Here it counts every saved event, as
-  the report does. So if a group's rounds overlap, a quick failure in one counts when another ends,
-  before the slower successes beside it do.
+- **Should a try that times out be tried again?** Here it isn't: it ends its check as one bad event,
+  whatever retries are left. The ticket on retries has any try that "goes wrong" run again, and a later
+  success make the check good. But SPEC.md and rule 3 say that a check that times out is a bad event,
+  and the ticket doesn't lift that. So a blip that makes a command hang still spends budget, unless the
+  command gives up by itself before `timeout`. To forgive timeouts too, change SPEC.md and rule 3.
 
 ## Rules that must always hold
-1. Every check that starts gives exactly one event, good or bad.
+1. Every check that starts gives exactly one event, good or bad, however many tries it takes.
 2. Stopping the runner mid-round, even by a kill or a power cut, loses no check and counts none twice.
 3. A check that times out is killed, and is one bad event in the window where it started.
 4. The order in which checks end makes no difference to the windows.
@@ -26,6 +24,9 @@
     cut, and a delivered one is repeated only if the runner couldn't record its delivery.
 12. However `notify` fails or hangs, it gives no event, and keeps no check or other alert's notice
     from starting or being timed.
+13. For each of its turns, a check's command runs at most `retries` + 1 times, and never again once it
+    has succeeded.
+14. A check with no retries runs once in each turn, and that run's exit is its event.
 
 The owner has accepted these exceptions:
 - To rule 6: a period is whole windows, so good events from just before it can hide a miss. Setting the
@@ -37,18 +38,22 @@ The owner has accepted these exceptions:
 ## Other rules
 - Every check runs when the runner starts, and then at each multiple of its interval. Missed turns
   aren't made up. A check is started again even if its last run hasn't ended.
-- A check's start time is its round's. Its timeout runs from when the runner begins to launch it, along
-  with up to 15 others. In a round of hundreds that's a fraction of a second later, or more on an
-  overloaded machine.
-- A round is saved before it starts. So after a crash, a check that was about to start, or had only
-  just ended, counts as abandoned too. A kill early in a round makes all of it bad.
-- Trouble on the runner's own machine spends budget, so a check that can't be started is one bad event.
-  If the cause is its program, it's logged as exiting with 127, with the reason as its errors.
+- A check's start time is its round's, for all of its tries. A try's timeout runs from when the runner
+  begins to launch it, along with up to 15 others. In a round of hundreds that's a fraction of a second
+  later, or more on an overloaded machine, and a retry may be as late.
+- A check's event is that of its last try. Tries are numbered from 1 in the log, and each is logged once.
+- After a signal, a check that's waiting for a retry ends at once as failed, and so does one whose
+  running try then fails. A signal that comes while a batch of up to 16 is being launched stops the next.
+- A round is saved before it starts. So after a crash, a check that was about to start, was waiting for
+  a retry or had only just ended, counts as abandoned too. A kill early in a round makes all of it bad.
+- Trouble on the runner's own machine spends budget, so a try that can't be started has failed. If the
+  cause is its program, it's logged as exiting with 127, with the reason as its errors.
 - Finding and loading a check's program counts toward its timeout. Its process begins as
   `budget launch`, a copy of the runner, so `run` needs Linux's /proc.
 - Each running check needs two processes and four open files, and the runner keeps 64 files for itself.
   `run` refuses a plan unless the hard limit has room for one run of every check and every `notify`.
-  A run that overlaps its check's earlier one needs a spare place beyond those.
+  A try that overlaps one from another turn of its check needs a spare place beyond those. A check
+  holds no place while it waits for a retry.
 - At its timeout a check gets SIGKILL at once. Whatever a check started is killed when it ends.
 - A success counts only if the runner sees it by the timeout. So if the runner is suspended, checks
   that are running may count as timed out.
@@ -71,8 +76,9 @@ The owner has accepted these exceptions:
   warning if the budget is overspent. A window that's still open at exit is logged as "so far".
 - If a save of a window or a notice fails, the runner starts no more checks, waits for the running
   commands, tries again as they end, and exits with 1. It judges and sends only while all is saved.
-- While the data folder hangs, no round starts and signals wait. A call that gives up, as a read does
-  after 30 s, ends the run as a failed save does.
+  The checks that have started still get their retries.
+- While the data folder hangs, no round or retry starts and signals wait. A call that gives up, as a
+  read does after 30 s, ends the run as a failed save does.
 - A data folder has one runner at a time. If it's moved, removed or replaced, that runner's saves fail.
   If only its runner.lock is deleted, a second runner waits for the first to end, and isn't refused.
 - A plan is refused if the period's saved windows have another length or one is damaged. If the clock
@@ -82,8 +88,12 @@ The owner has accepted these exceptions:
   of alerts that have left the plan. `report` reads neither.
 - An alert's `short` is no longer than its `long`, and its threshold is above 0, with at most two
   decimal places. It's `no-data` if the short span has no events.
+- Every command refuses a plan unless each alert's `short` is longer than every check of its group can
+  take with its retries.
 - A group's alerts are judged whenever all of its checks from one round have ended and been saved, and
   at no other time. So a notice that an earlier run left undelivered waits for the group's first round.
+- A judging counts every saved event, as the report does. So if a group's rounds overlap, a quick
+  failure in one counts when another ends, before the slower successes beside it do.
 - `firing` makes a firing notice, unless the last notice was one, and `ok` after a firing notice makes
   a resolved one. A judging that finds an undelivered notice makes none, and tries that one again
   unless it's still being sent. If the alert no longer has a `notify`, that delivers it.
