@@ -23,7 +23,15 @@ pub Span is FromText {
 // A program and its arguments.
 pub type Words = List<Text> where not it.is_empty(), "must name a program"
 
-pub data Check { command: Words, interval: Span, timeout: Span }
+pub type Retries = Int where 0 <= it <= 5
+
+pub data Check {
+  command: Words,
+  interval: Span,
+  timeout: Span,
+  retries: Retries = 0,
+  retry_after: Span = Span { duration: 1s },
+}
 
 pub type Threshold = Rate where it > 0, "must be above 0"
 

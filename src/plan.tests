@@ -20,6 +20,8 @@ test "a plan is read, with its defaults" {
     command: ["curl", "-f", "x"],
     interval: Span { duration: 1m },
     timeout: Span { duration: 10s },
+    retries: 0,
+    retry_after: Span { duration: 1s },
   }
 }
 
@@ -44,6 +46,25 @@ test "a mistake is reported with its place" {
 test "a check's name can't be repeated in its group" {
   twice = `"home": {"command": ["true"], "interval": "1m", "timeout": "1s"}, "home"`
   expect problem_after(`"home"`, twice).ends_with("appears twice")
+}
+
+fn with_settings(settings: Str) -> Text { example.replace(`"10s"`, `"10s", ` + settings) }
+
+test "a check may have up to five retries" {
+  retries = each(0..=5)
+  plan = parse(with_settings("\"retries\": {retries}, \"retry_after\": \"100ms\""))
+  check = plan.groups["login"].checks["home"]
+  expect check.retries == retries and check.retry_after.duration == 100ms
+}
+
+test "any other retries are a bad plan" {
+  value = each("6", "-1", "1.5", "1e30", `"2"`, "true", "null", "[]")
+  expect problem(with_settings(`"retries": ` + value)).contains("retries")
+}
+
+test "any other wait is a bad plan, even with no retries" {
+  value = each(`"0s"`, `"-1s"`, `"soon"`, `""`, "5", "null")
+  expect problem(with_settings(`"retry_after": ` + value)).contains("retry_after")
 }
 
 const page = `"page": {"burn": 14.4, "long": "1h", "short": "5m"}`
