@@ -422,7 +422,10 @@ test "however checks and notifies end and the runner is restarted, each alert is
   alerts = models.map(
     model => "\"{model.name}\": \{\"burn\": {model.threshold}e-2, \"long\": \"{model.long}m\", \"short\": \"{model.short}m\", \"notify\": [\"{model.name}\"], \"timeout\": \"24500ms\"}"
   )
-  with_plan([group("web", ["first", "second"], alerts.join(","))], () => {
+
+  // A check's timeout has to be shorter than the alerts' short spans.
+  web = group("web", ["first", "second"], alerts.join(","))
+  with_plan([web.replace(`"timeout": "1m"`, `"timeout": "59s"`)], () => {
     var rng = random.new(seed), bad_counts = List<Int>(), is_outage = false
     began = Clock.monotonic()
     var runner = start_command("run plan --data data")

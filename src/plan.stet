@@ -33,6 +33,11 @@ pub data Check {
   retry_after: Span = Span { duration: 1s },
 }
 
+// The longest that one turn of a check can take, with all of its tries and waits.
+fn Check.longest_time(self) -> Duration {
+  @timeout.duration * (@retries + 1) + @retry_after.duration * @retries
+}
+
 pub type Threshold = Rate where it > 0, "must be above 0"
 
 pub data Alert {
@@ -51,7 +56,11 @@ pub data Group {
   burn_period: Span = Span { duration: 1h },
   checks: Map<Text, Check>,
   alerts: Map<Text, Alert> = Map(),
-} where not checks.is_empty(), "must have a check"
+}
+  where not checks.is_empty(), "must have a check",
+    // Events are filed by start time, so a slower check could leave the span before it's judged.
+    alerts.all((_, alert) => checks.all((_, check) => alert.short.duration > check.longest_time())),
+    "each alert's short must be longer than each check can take, with its retries and waits"
 
 pub data Plan { window: Span = Span { duration: 5m }, groups: Map<Text, Group> }
   where not groups.is_empty(), "must have a group"

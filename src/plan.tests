@@ -101,3 +101,33 @@ test "any other alert is a bad plan" {
   expect alert_problem(`"5m"`, `"5m", "notfy": ["x"]`).ends_with("Did you mean notify?")
   expect problem(with_alerts("{page}, {page}")).ends_with("appears twice")
 }
+
+const too_short = `"groups.*, line 3": each alert's short must be longer than each check can take`
+
+// The example, with this timeout and these settings for a second check, and two alerts.
+fn slow_check_problem(timeout: Str, settings: Str) -> Text {
+  alerts = page.replace("page", "ticket").replace("5m", "30m") + ", " + page
+  check =
+    "\"slow\": \{\"command\": [\"x\"], \"interval\": \"1m\", \"timeout\": \"{timeout}\"{settings}}"
+  problem(with_alerts(alerts).replace(`"10s"}`, `"10s"}, ` + check))
+}
+
+test "each alert's short has to be longer than each check of its group can take" {
+  expect slow_check_problem("5m", "").starts_with(too_short)
+  expect slow_check_problem("299999ms", `, "retry_after": "1h"`) == "none"
+  expect slow_check_problem("1m", `, "retries": 2, "retry_after": "1m"`).starts_with(too_short)
+  expect slow_check_problem("1m", `, "retries": 2, "retry_after": "59999ms"`) == "none"
+  expect slow_check_problem("149500ms", `, "retries": 1`).starts_with(too_short)
+  expect slow_check_problem("149499ms", `, "retries": 1`) == "none"
+}
+
+test "a check's time can't overflow to pass for a short one" {
+  days = each("3000000d", "6000000d")
+  expect slow_check_problem(days, ", \"retries\": 5, \"retry_after\": \"{days}\"")
+    .starts_with(too_short)
+}
+
+test "an alert doesn't limit another group's checks" {
+  batch = `"batch": {"objective": 50, "checks": {"c": {"command": ["true"], "interval": "1s", "timeout": "1h"}}}`
+  expect problem(with_alerts(page).replace(`"login"`, batch + `, "login"`)) == "none"
+}
