@@ -10,8 +10,8 @@ import ./plan { Check, Words }
 import ./room { Room }
 
 // A check that has been counted as running, and is ready to start. `position` is its number in the
-// pool's Room.
-pub data Launch { attempt: Attempt, name: Text, check: Check, position: Size }
+// pool's Room, and `tries` counts the ones that have begun. They all share the one attempt.
+pub data Launch { attempt: Attempt, name: Text, check: Check, position: Size, tries: Size = 0 }
 
 // One group's checks from one round, which share their start time.
 pub data Round { group: Text, started: Moment }
@@ -20,7 +20,16 @@ pub fn Round.of(attempt: Attempt) -> Round {
   Round { group: attempt.group, started: attempt.started }
 }
 
-pub data Ended { attempt: Attempt, name: Text, result: exec.RunResult }
+// A check whose latest try has ended, and how that did.
+pub data Ended { launch: Launch, result: exec.RunResult }
+
+// A timeout is never tried again, since a check that times out has to be a bad event.
+pub fn Ended.needs_retry(self) -> Bool {
+  outcome_of(@result.status) is :failed and @launch.tries <= @launch.check.retries
+}
+
+// A check between two tries. It has no process, and so no place in the Room.
+type Waiting { ended: Ended, until: MonotonicTime }
 
 // A `notify` that's ready to start. Like a check, it has a `position` of its own in the Room.
 pub data Delivery {
@@ -53,7 +62,7 @@ const stop_options = exec.StopOptions { grace: 0s, error_bytes: 300 }
 
 const no_room = exec.RunResult { status: :failed(:too_many) }
 
-// A check can overlap its own earlier run, so each run has a new number. A `notify` can't.
+// A check can overlap its own earlier run, so each try has a new number. A `notify` can't.
 type Key = check(Int) | notify(AlertName)
 
 // What starting a process takes.
@@ -113,6 +122,7 @@ pub type Pool {
   processes: Processes,
   running: Map<Int, Launch>,
   next_key: Int,
+  waiting: List<Waiting> = [],
   sending: Set<AlertName> = Set(),
 }
 
@@ -120,18 +130,21 @@ pub fn Pool.new(take room: Room) -> Pool {
   Pool { processes: Processes { room }, running: Map(), next_key: 0 }
 }
 
-pub fn Pool.size(self) -> Size { @running.size }
+pub fn Pool.size(self) -> Size { @running.size + @waiting.size }
 
-pub fn Pool.is_empty(self) -> Bool { @running.is_empty() and @sending.is_empty() }
+pub fn Pool.is_empty(self) -> Bool { @size() == 0 and @sending.is_empty() }
 
 // Whether this alert has a `notify` that `next_sent` hasn't returned yet.
 pub fn Pool.is_sending(self, name: AlertName) -> Bool { @sending.has(name) }
 
-// Whether this round has a check that `next_ended` hasn't returned yet.
+spec fn Launch.is_in(self, round: Round) -> Bool {
+  @attempt.group == round.group and @attempt.started == round.started
+}
+
+// Whether this round has a check that's being tried, or is waiting for a retry.
 pub spec fn Pool.is_running(self, round: Round) -> Bool {
-  any _, launch in @running {
-    launch.attempt.group == round.group and launch.attempt.started == round.started
-  }
+  (any _, launch in @running { launch.is_in(round) })
+    or any waiting in @waiting { waiting.ended.launch.is_in(round) }
 }
 
 pub fn Pool.running_rounds(self) -> Set<Round> {
@@ -139,6 +152,7 @@ pub fn Pool.running_rounds(self) -> Set<Round> {
 
   var rounds = Set<Round>()
   for _, launch in @running { rounds.add(Round.of(launch.attempt)) }
+  for waiting in @waiting { rounds.add(Round.of(waiting.ended.launch.attempt)) }
   rounds
 }
 
@@ -157,7 +171,8 @@ spec fn Pool.holds(self, key: Int, group: Str, started: Moment, check: Check) ->
     and launch.check == check
 }
 
-// Keeps a check until it ends, under a new key. Returns none if there's no room to start it.
+// Keeps a check until its next try ends, under a new key. Returns none if there's no room to start
+// it.
 fn Pool.admit(edit self, take launch: Launch) -> Order? {
   claim @holds(
     old @next_key,
@@ -185,6 +200,7 @@ fn Pool.admit(edit self, take launch: Launch) -> Order? {
     timeout: launch.check.timeout.duration,
   }
 
+  launch.tries += 1
   if @running.put(number, take launch) is not none { panic("each key is new") }
   @next_key += 1
   if @processes.room.enter(order.position) { return order }
@@ -201,6 +217,32 @@ pub fn Pool.start(edit self, take round: List<Launch>) {
   }
 
   @launch(orders)
+}
+
+// Keeps a check until its `retry_after` has passed.
+pub fn Pool.retry_later(edit self, take ended: Ended) {
+  until = Clock.monotonic() + ended.launch.check.retry_after.duration
+  @waiting.push(Waiting { ended: take ended, until })
+}
+
+// This is `forever` if no check is waiting.
+pub fn Pool.time_to_retry(self) -> Duration {
+  first = @waiting.map(waiting => waiting.until).min() else return forever
+  first - Clock.monotonic()
+}
+
+// Starts the retries that are due, but only one batch, so that the caller can stop between batches.
+pub fn Pool.start_retries(edit self) {
+  now = Clock.monotonic()
+  var batch = List<Launch>()
+  while batch.size < batch_size
+      and @waiting.find_where(waiting => waiting.until <= now) is some(at) {
+    Waiting { ended, .. } = @waiting.remove(at)
+    Ended { launch, .. } = take ended
+    batch.push(take launch)
+  }
+
+  @start(take batch)
 }
 
 // Starts these `notify` commands. An alert has one at a time, so its own place is always free.
@@ -235,21 +277,21 @@ pub fn Pool.wait_for_exit(edit self) {
 }
 
 pub fn Pool.next_ended(edit self) -> Ended? {
-  // The oldest exit ends the check that has its key, and no other.
+  // The oldest exit ends the try that has its key, and no other.
   claim (result is none) == (old @processes.exits).is_empty()
   claim if result is some(ended) {
     (old @processes.exits).first() is some((key, exit))
       and ended.result == exit
       and (old @running).get(key) is some(launch)
-      and launch.attempt.group == ended.attempt.group
-      and launch.attempt.started == ended.attempt.started
+      and launch.attempt.group == ended.launch.attempt.group
+      and launch.attempt.started == ended.launch.attempt.started
       and not @running.has(key)
       and @running.size == old @running.size - 1
   }
 
   (key, result) = try @processes.exits.pop_front()
-  Launch { attempt, name, .. } = @running.swap_remove(key) else panic("a process exits once")
-  Ended { attempt, name, result }
+  launch = @running.swap_remove(key) else panic("a process exits once")
+  Ended { launch, result }
 }
 
 // Returns an alert whose `notify` has ended, and how it did.
@@ -268,6 +310,7 @@ pub fn Pool.abandon_all(edit self) {
 pub fn Pool.close(take self) {
   require @is_empty()
 
-  Pool { running, .. } = take self
+  Pool { running, waiting, .. } = take self
   for _, _launch in take running { panic("no check is running") }
+  for _check in take waiting { panic("no check is waiting") }
 }

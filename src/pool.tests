@@ -1,6 +1,6 @@
 import exec { FakeExec, FakeStreams, Script, Scripts }
 import ./ledger { Ledger }
-import ./plan { Span }
+import ./plan { Retries, Span }
 
 fn programs() -> FakeExec {
   var fake = FakeExec.new()
@@ -18,9 +18,13 @@ fn programs() -> FakeExec {
 
 with Exec, Scripts = programs(), Net = FakeStreams.new()
 
-// Starts the programs with a timeout of 5 s, and returns how each ended, in the order that they
+// Starts the programs with a timeout of 5 s, and returns how each try ended, in the order that they
 // did.
-fn run_round(names: [Text], meanwhile: fn(edit Pool)) -> List<(Text, Outcome)> {
+fn run_round(
+  names: [Text],
+  meanwhile: fn(edit Pool),
+  retries: Retries = 0,
+) -> List<(Text, Outcome)> {
   var ledger = Ledger.new(1m, Moment.epoch())
   var pool = Pool.new(Room.new(names.size, 1024))
   var round = List<Launch>()
@@ -30,6 +34,8 @@ fn run_round(names: [Text], meanwhile: fn(edit Pool)) -> List<(Text, Outcome)> {
       command: [name],
       interval: Span { duration: 1m },
       timeout: Span { duration: 5s },
+      retries,
+      retry_after: Span { duration: 10s },
     }
 
     round.push(Launch { attempt: ledger.begin("site", Moment.epoch()), name, check, position })
@@ -38,11 +44,17 @@ fn run_round(names: [Text], meanwhile: fn(edit Pool)) -> List<(Text, Outcome)> {
   pool.start(take round)
   meanwhile(edit pool)
   while pool.size() > 0 {
-    pool.wait_for_exit()
+    time = max(pool.time_to_retry(), 0s)
+    _ = tasks.race(() => pool.wait_for_exit(), () => tasks.sleep(time))
+    pool.start_retries()
     while pool.next_ended() is some(ended) {
-      Ended { attempt, name, result } = take ended
-      outcomes.push((name, outcome_of(result.status)))
-      ledger.finish(take attempt, outcome_of(result.status))
+      outcome = outcome_of(ended.result.status)
+      outcomes.push((ended.launch.name, outcome))
+      if ended.needs_retry() {
+        pool.retry_later(take ended)
+      } else {
+        ledger.finish(take ended.launch.attempt, outcome)
+      }
     }
   }
 
@@ -82,6 +94,29 @@ test "abandoning the checks leaves alone one that has already exited" {
   })
 
   expect outcomes == [("silent", :good), ("late", :abandoned)]
+}
+
+test "a failure is tried again after each wait, and a success or a timeout isn't" {
+  began = Clock.monotonic()
+  expect run_round(["late", "broken", "silent"], _ => {}, retries: 2) == [
+    ("silent", :good),
+    ("broken", :failed),
+    ("late", :timed_out),
+    ("broken", :failed),
+    ("broken", :failed),
+  ]
+  expect 23s <= Clock.monotonic() - began < 24s
+}
+
+test "a process that can't be started is tried again" {
+  expect run_round(["missing"], _ => {}, retries: 5) == List.filled(6, ("missing", :failed))
+}
+
+test "the retries of several batches run all at once" {
+  began = Clock.monotonic()
+  expect run_round(List.filled(50, "broken"), _ => {}, retries: 1)
+    == List.filled(100, ("broken", :failed))
+  expect 12s <= Clock.monotonic() - began < 13s
 }
 
 // Each of these alerts is named after the program that it runs, with a timeout of 5 s.

@@ -190,12 +190,13 @@ fn record(edit store: Store, take ended: Ended) {
   claim ledger.adds_event(
     old store.ledger,
     store.ledger,
-    old ended.attempt.group,
-    old ended.attempt.started,
+    old ended.launch.attempt.group,
+    old ended.launch.attempt.started,
     pool.outcome_of(old ended.result.status),
   )
 
-  Ended { attempt, name, result } = take ended
+  Ended { launch, result } = take ended
+  Launch { attempt, name, .. } = take launch
   log_if_bad("check", result, [
     ("group", "{attempt.group}"),
     ("check", "{name}"),
