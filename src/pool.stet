@@ -234,15 +234,14 @@ pub fn Pool.time_to_retry(self) -> Duration {
 // Starts the retries that are due, but only one batch, so that the caller can stop between batches.
 pub fn Pool.start_retries(edit self) {
   now = Clock.monotonic()
-  var batch = List<Launch>()
-  while batch.size < batch_size
-      and @waiting.find_where(waiting => waiting.until <= now) is some(at) {
-    Waiting { ended, .. } = @waiting.remove(at)
-    Ended { launch, .. } = take ended
-    batch.push(take launch)
+  var orders = List<Order>()
+  while orders.size < batch_size {
+    at = @waiting.find_where(waiting => waiting.until <= now) else break
+    due = @waiting.remove(at)
+    if @admit(take due.ended.launch) is some(order) { orders.push(order) }
   }
 
-  @start(take batch)
+  @launch(orders)
 }
 
 // Starts these `notify` commands. An alert has one at a time, so its own place is always free.

@@ -1,5 +1,5 @@
-// The event loop. It starts the checks that are due, records how each one ends, and has the alerts
-// judged.
+// The event loop. It starts the checks and the retries that are due, records how each check ends,
+// and has the alerts judged.
 import clock
 import exec
 import logging
@@ -82,6 +82,7 @@ pub fn run(
 
   loop {
     if not runner.is_stopping { runner.start_round(edit store) }
+    runner.start_retries()
     runner.record_exits(edit store)
     runner.judge_alerts(edit store)
     runner.send_notices(store)
@@ -164,6 +165,10 @@ fn count_round(edit store: Store, jobs: [Job], due: [Int], started: Moment) -> L
   round
 }
 
+fn Runner.start_retries(edit self) {
+  while @pool.time_to_retry() <= 0s { @pool.start_retries() }
+}
+
 // Loads the windows that count at this time, or else gives up and returns false. This only reads if
 // the clock has been set back.
 fn Runner.load(edit self, edit store: Store, now: Moment) -> Bool {
@@ -181,11 +186,26 @@ fn Runner.load(edit self, edit store: Store, now: Moment) -> Bool {
 fn Runner.record_exits(edit self, edit store: Store) {
   claim store.unsaved.is_empty() or @has_failed
 
-  while @pool.next_ended() is some(ended) { record(edit store, take ended) }
+  while @pool.next_ended() is some(ended) {
+    log_try(ended)
+    if ended.needs_retry() { @pool.retry_later(take ended) } else { record(edit store, take ended) }
+  }
+
   while @pool.next_sent() is some((name, result)) { record_delivery(edit store, name, result) }
   @save(edit store)
 }
 
+fn log_try(ended: Ended) {
+  var about: List<(LogLine, LogLine)> = [
+    ("group", "{ended.launch.attempt.group}"),
+    ("check", "{ended.launch.name}"),
+    ("started", "{ended.launch.attempt.started}"),
+  ]
+  if ended.launch.check.retries > 0 { about.push(("try", "{ended.launch.tries}")) }
+  log_if_bad("check", ended.result, about)
+}
+
+// Makes a check's one event from its last try.
 fn record(edit store: Store, take ended: Ended) {
   claim ledger.adds_event(
     old store.ledger,
@@ -195,14 +215,7 @@ fn record(edit store: Store, take ended: Ended) {
     pool.outcome_of(old ended.result.status),
   )
 
-  Ended { launch, result } = take ended
-  Launch { attempt, name, .. } = take launch
-  log_if_bad("check", result, [
-    ("group", "{attempt.group}"),
-    ("check", "{name}"),
-    ("started", "{attempt.started}"),
-  ])
-  store.finish(take attempt, pool.outcome_of(result.status))
+  store.finish(take ended.launch.attempt, pool.outcome_of(ended.result.status))
 }
 
 fn record_delivery(edit store: Store, name: AlertName, exit: exec.RunResult) {
@@ -293,9 +306,10 @@ fn time_to_close(ledger: Ledger, window: Moment, now: Moment) -> Duration {
   if ledger.has_running(window) { forever } else { ledger.length - (now - window) }
 }
 
-// Waits for an exit, a signal, the next round or the end of a window.
+// Waits for an exit, a signal, the next round or retry, or the end of a window.
 fn Runner.wait(edit self, ledger: Ledger, signals: SignalQueue) -> unix.SignalKind? {
   var time = if @is_stopping { forever } else { @schedule.next_round() - clock.since(@began) }
+  time = min(time, @pool.time_to_retry())
   for window in @open_windows { time = min(time, time_to_close(ledger, window, Clock.now())) }
   (_, signal) = tasks.race(() => @pool.wait_for_exit(), () => signals.next(max(time, 0s)))
   signal
