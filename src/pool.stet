@@ -244,6 +244,12 @@ pub fn Pool.start_retries(edit self) {
   @launch(orders)
 }
 
+// Returns a check that was waiting for a retry, which it now won't get.
+pub fn Pool.cancel_retry(edit self) -> Ended? {
+  waiting = try @waiting.pop()
+  take waiting.ended
+}
+
 // Starts these `notify` commands. An alert has one at a time, so its own place is always free.
 pub fn Pool.send(edit self, deliveries: [Delivery]) {
   var orders = List<Order>()

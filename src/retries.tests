@@ -2,7 +2,7 @@
 // clock starts just after 09:00.
 import exec { Script }
 import unix { Process }
-import server/scenarios { run_command, start_command, wait, write_file }
+import server/scenarios { power_loss, run_command, set_disk_fault, start_command, wait, write_file }
 import ./launcher { own_program }
 import ./main
 
@@ -173,5 +173,102 @@ test "a waiting check holds no open files, and a retry that finds no place is a 
       "warn: check couldn't start: too many files are open group=web check=c try=2",
     ]
     expect windows() == ["web 09:00 2 0 0 0 0"]
+  })
+}
+
+test "a signal ends a waiting check at once, as one failure that's logged once and judged" {
+  with_plan([group("web", retrying(5, "50s"), page)], () => {
+    play("web", [1, 0])
+    runner = start_command("run plan --data data" + each("", " --rounds 1"))
+    wait(5s)
+    runner.signal(each(:term, :int, :hup))
+    expect runner.wait_for_exit(1s) == 0 and runs_of("web") == 1
+    expect windows() == ["web 09:00 0 1 0 0 0"] and logged(runner.stderr()).size == 1
+    expect rows("alerts") == ["web page firing firing 1.50x 2.00x 2.00x"]
+  })
+}
+
+test "a signal lets a running try end, and that's the check's last" {
+  with_plan([group("web", retrying(5, "1ms"))], () => {
+    code = each(0, 1)
+    play("web", [1, code, 0], 2s)
+    runner = start_command("run plan --data data")
+    wait(3s)
+    runner.signal(:term)
+    expect runner.wait_for_exit(2s) == 0 and runs_of("web") == 2
+    expect windows() == ["web 09:00 {1 - code} {code} 0 0 0"]
+  })
+}
+
+test "a further Ctrl-C abandons a running retry" {
+  with_plan([group("web", retrying(5, "1ms"))], () => {
+    play("web", [1, 0], 2900ms)
+    runner = start_command("run plan --data data")
+    wait(3s)
+    for _ in 0..2 {
+      wait(1s)
+      runner.signal(:int)
+    }
+
+    expect runner.wait_for_exit(1s) == 0 and windows() == ["web 09:00 0 0 0 1 0"]
+    expect logged(runner.stderr())[1..] == ["warn: check abandoned group=web check=c try=2"]
+  })
+}
+
+test "a kill or a power cut makes one bad event of a waiting check" {
+  with_plan([group("web", retrying(5, "2s"))], () => {
+    play("web", [1, 1, 1])
+    runner = start_command("run plan --data data")
+    wait(each(1s, 5s))
+    if each(true, false) { runner.signal(:kill) } else { power_loss() }
+    wait(1s)
+    expect windows() == ["web 09:00 0 0 0 1 0"]
+  })
+}
+
+test "a signal that came while the data folder hung stops a retry that has come due since" {
+  with_plan([group("web", retrying(1, "4s")), group("api", "")], () => {
+    play("web", [1, 0])
+    play("api", [0], 2s)
+    runner = start_command("run plan --data data --rounds 1")
+    wait(1s)
+    set_disk_fault(:stalled("data"))
+    wait(2s)
+    runner.signal(:term)
+    wait(5s)
+    set_disk_fault(:ok)
+    expect runner.wait_for_exit(1s) == 0 and runs_of("web") == 1
+    expect windows() == ["web 09:00 0 1 0 0 0", "api 09:00 1 0 0 0 0"]
+  })
+}
+
+test "a signal during a round's slow save stops the earlier round's retry" {
+  with_plan([group("web", retrying(1, "11s"))], () => {
+    play("web", [1, 0, 0])
+    runner = start_command("run plan --data data")
+    wait(9s)
+    set_disk_fault(:stalled("data"))
+    wait(1500ms)
+    runner.signal(:term)
+    wait(5s)
+    set_disk_fault(:ok)
+
+    // The second round was already counted, so it has its first try.
+    expect runner.wait_for_exit(1s) == 0 and runs_of("web") == 2
+    expect windows() == ["web 09:00 1 1 0 0 0"]
+  })
+}
+
+test "a failed save costs a waiting check none of its retries" {
+  with_plan([group("web", retrying(1, "15s"))], () => {
+    play("web", [1, 0])
+    runner = start_command("run plan --data data")
+    wait(5s)
+    set_disk_fault(:full)
+    wait(7s)
+    expect runner.stderr().contains("the data folder failed")
+    set_disk_fault(:ok)
+    expect runner.wait_for_exit(4s) == 1 and runs_of("web") == 2
+    expect windows() == ["web 09:00 1 0 0 0 0"]
   })
 }

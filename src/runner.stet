@@ -82,7 +82,7 @@ pub fn run(
 
   loop {
     if not runner.is_stopping { runner.start_round(edit store) }
-    runner.start_retries()
+    runner.start_retries(signals)
     runner.record_exits(edit store)
     runner.judge_alerts(edit store)
     runner.send_notices(store)
@@ -165,8 +165,11 @@ fn count_round(edit store: Store, jobs: [Job], due: [Int], started: Moment) -> L
   round
 }
 
-fn Runner.start_retries(edit self) {
-  while @pool.time_to_retry() <= 0s { @pool.start_retries() }
+// A signal may have come during a save or a launch, so this looks for one before each batch.
+fn Runner.start_retries(edit self, signals: SignalQueue) {
+  while not @was_signaled and @pool.time_to_retry() <= 0s {
+    if signals.next(0s) is some(signal) { @handle(signal) } else { @pool.start_retries() }
+  }
 }
 
 // Loads the windows that count at this time, or else gives up and returns false. This only reads if
@@ -191,6 +194,8 @@ fn Runner.record_exits(edit self, edit store: Store) {
     if ended.needs_retry() { @pool.retry_later(take ended) } else { record(edit store, take ended) }
   }
 
+  // After a signal, the try that a waiting check has had is its last.
+  while @was_signaled and @pool.cancel_retry() is some(ended) { record(edit store, take ended) }
   while @pool.next_sent() is some((name, result)) { record_delivery(edit store, name, result) }
   @save(edit store)
 }
