@@ -272,3 +272,21 @@ test "a failed save costs a waiting check none of its retries" {
     expect windows() == ["web 09:00 1 0 0 0 0"]
   })
 }
+
+test "whatever fails, a check that's retried is one event, and isn't run too often" {
+  with_plan([group("web", retrying(2, "1s"))], () => {
+    play("web", [0, 1, 1, 0, 0])
+    _ = run_rounds(1)
+    result = simulate(() => run_command("run plan --data data --rounds 1"))
+    counts = rows("report")[0].words().filter_map(word => word.to_int())
+    [good, bad, running, ..] = counts else panic("a row has every column")
+
+    // Unlike Exec.calls, this has the starts that were made to fail.
+    tries = Exec.spawn.calls.size - 1
+    expect running == 0 and good + bad <= 2 and tries <= 3
+    if tries > 0 or result.exit_code == 0 { expect good + bad == 2 }
+
+    // Only its third run can succeed, and a fault may make that fail too.
+    if good == 2 { expect runs_of("web") == 4 } else { expect good == 1 }
+  })
+}

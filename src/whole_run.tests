@@ -14,8 +14,11 @@ table Team | objective: Int | period_minutes: Int | burn_minutes: Int {
   billing  | 90             | 3                   | 2
 }
 
-// One start of a check, which would exit with `code` after `takes` if nothing killed it.
-data Run { team: Team, start: Int, takes: Int, code: Int, timeout: Int }
+// One start of a check's command, which would exit with `code` after `takes` if nothing killed it.
+data Try { start: Int, takes: Int, code: Int }
+
+// One turn of a check. `tries` has those that would start if the runner were never stopped.
+data Run { team: Team, start: Int, tries: List<Try>, timeout: Int }
 
 table Stop {
   term
@@ -24,8 +27,8 @@ table Stop {
   power_cut
 }
 
-// Gives each team the same names for its checks, and each run a result and a length of its own.
-// Timeouts and stops fall between whole seconds, so that none ties with an exit.
+// Gives each team the same names for its checks, and each try a result and a length of its own.
+// Timeouts and stops fall between whole seconds, so that none ties with an exit or a retry.
 fn draw_plan(edit rng: Rng, stop_at: Int) -> (Text, List<Run>) {
   var groups = List<Text>(), runs = List<Run>()
   for team in Team.all {
@@ -34,21 +37,23 @@ fn draw_plan(edit rng: Rng, stop_at: Int) -> (Text, List<Run>) {
       program = "{team.name}{name}"
       interval = [30_000, 50_000, 70_000][rng.below(3)]
       timeout = [9_700, 44_700, 79_700][rng.below(3)]
+      retries = [0, 0, 0, 1, 2, 5][rng.below(6)]
+      pause = [40, 5_040, 35_040][rng.below(3)]
       checks.push(
-        "\"{name}\": \{\"command\": [\"{program}\"], \"interval\": \"{interval}ms\", \"timeout\": \"{timeout}ms\"}"
+        "\"{name}\": \{\"command\": [\"{program}\"], \"interval\": \"{interval}ms\", \"timeout\": \"{timeout}ms\", \"retries\": {retries}, \"retry_after\": \"{pause}ms\"}"
       )
 
+      var all_tries = List<Try>()
       for turn in 0..=stop_at / interval {
-        run = Run {
-          team,
-          start: turn * interval,
-          takes: rng.below(timeout / 700) * 1000,
-          code: [0, 0, 3][rng.below(3)],
-          timeout,
-        }
+        tries = draw_tries(edit rng, turn * interval, timeout, retries, pause, all_tries)
+        runs.push(Run { team, start: turn * interval, tries, timeout })
+        all_tries.extend(tries)
+      }
 
-        runs.push(run)
-        script = Script { code: run.code, steps: [:sleep(run.takes * 1ms)] }
+      for drawn in all_tries
+          .filter(drawn => drawn.start < stop_at)
+          .sorted_by(drawn => drawn.start) {
+        script = Script { code: drawn.code, steps: [:sleep(drawn.takes * 1ms)] }
         Exec.register_once(own_program, script, [program])
       }
     }
@@ -61,9 +66,33 @@ fn draw_plan(edit rng: Rng, stop_at: Int) -> (Text, List<Run>) {
   (`{"window": "1m", "groups": {` + groups.join(",") + "}}", runs)
 }
 
+// Scripts are handed out in order, so no retry starts together with one of the check's `others`.
+fn draw_tries(
+  edit rng: Rng,
+  first_start: Int,
+  timeout: Int,
+  retries: Int,
+  pause: Int,
+  others: [Try],
+) -> List<Try> {
+  var tries = List<Try>(), start = first_start
+  loop {
+    var takes = rng.below(timeout / 700) * 1000
+    while others.any(other => other.start == start + takes + pause) { takes += 1000 }
+    code = if rng.below(3 + retries) < 2 { 0 } else { 3 }
+    tries.push(Try { start, takes, code })
+    if code == 0 or takes > timeout or tries.size > retries { return tries }
+    start += takes + pause
+  }
+}
+
+fn Run.tries_before(self, stop_at: Int) -> Int { @tries.count(drawn => drawn.start < stop_at) }
+
 fn Run.outcome(self, stop: Stop, stop_at: Int) -> Str {
-  if stop is not :term and @start + min(@takes, @timeout) > stop_at { return "abandoned" }
-  if @takes > @timeout { "timed_out" } else if @code == 0 { "good" } else { "failed" }
+  last = @tries[@tries_before(stop_at) - 1]
+  if stop is not :term and last.start + min(last.takes, @timeout) > stop_at { return "abandoned" }
+  if stop is :kill | :power_cut and @tries_before(stop_at) < @tries.size { return "abandoned" }
+  if last.takes > @timeout { "timed_out" } else if last.code == 0 { "good" } else { "failed" }
 }
 
 // The file of the window that begins at this minute. It takes no account of when a check ended.
@@ -127,7 +156,7 @@ test "however the exits interleave and the run stops, each window has the checks
     }
 
     wait(290s - stop_at * 1ms)
-    expect Exec.calls.size == runs.size
+    expect Exec.calls.size == runs.sum(run => run.tries_before(stop_at))
     expect rows(run_command("report plan --data data").stdout)
       == Team.all.map(team => expected_budget(runs, team, 4, stop, stop_at))
 
