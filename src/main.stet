@@ -65,6 +65,8 @@ claim never uses ledger.Ledger.mark_loaded except [Store.load_from]
 claim never uses Store.begin except [runner.count_round]
 claim never uses runner.count_round except [runner.Runner.start_round]
 claim never uses pool.Pool.start except [runner.Runner.start_round]
+claim never uses pool.Pool.start_retries except [runner.Runner.start_retries]
+claim never uses pool.Pool.admit except [pool.Pool.start, pool.Pool.start_retries]
 claim never uses Store.withdraw except [runner.Runner.start_round]
 claim never uses Store.finish except [runner.record]
 

@@ -25,11 +25,17 @@ pub data Ended { launch: Launch, result: exec.RunResult }
 
 // A timeout is never tried again, since a check that times out has to be a bad event.
 pub fn Ended.needs_retry(self) -> Bool {
+  claim result
+    == (@launch.tries < @launch.check.retries + 1
+      and @result.status is not :exited(0) | :timed_out | :canceled)
+
   outcome_of(@result.status) is :failed and @launch.tries <= @launch.check.retries
 }
 
 // A check between two tries. It has no process, and so no place in the Room.
 type Waiting { ended: Ended, until: MonotonicTime }
+  // A check that has succeeded, timed out or used its tries is never run again.
+  claim @ended.needs_retry()
 
 // A `notify` that's ready to start. Like a check, it has a `position` of its own in the Room.
 pub data Delivery {
@@ -163,22 +169,26 @@ pub fn Pool.watch_during<R, E>(edit self, work: fn() -> R fails E) -> R fails E 
   })
 }
 
-// Whether this is the key of a running check that has this group, start time and command.
-spec fn Pool.holds(self, key: Int, group: Str, started: Moment, check: Check) -> Bool {
+// Whether this is the key of a running check that has this group, start time, command and tries.
+spec fn Pool.holds(self, key: Int, group: Str, started: Moment, check: Check, tries: Int) -> Bool {
   @running.get(key) is some(launch)
     and launch.attempt.group == group
     and launch.attempt.started == started
     and launch.check == check
+    and launch.tries == tries
 }
 
 // Keeps a check until its next try ends, under a new key. Returns none if there's no room to start
 // it.
 fn Pool.admit(edit self, take launch: Launch) -> Order? {
+  // Every try is counted, and none goes beyond the retries.
+  proved require launch.tries <= launch.check.retries
   claim @holds(
     old @next_key,
     old launch.attempt.group,
     old launch.attempt.started,
     old launch.check,
+    old launch.tries + 1,
   )
   claim if result is some(order) {
     order.key == :check(old @next_key)
@@ -211,6 +221,8 @@ fn Pool.admit(edit self, take launch: Launch) -> Order? {
 
 // Starts all of the checks. One that can't be started ends at once, with the reason as its status.
 pub fn Pool.start(edit self, take round: List<Launch>) {
+  proved require every launch in round { launch.tries == 0 }
+
   var orders = List<Order>()
   for launch in take round {
     if @admit(take launch) is some(order) { orders.push(order) }
@@ -221,9 +233,17 @@ pub fn Pool.start(edit self, take round: List<Launch>) {
 
 // Keeps a check until its `retry_after` has passed.
 pub fn Pool.retry_later(edit self, take ended: Ended) {
+  proved require ended.needs_retry()
+  claim @waiting.size == old @waiting.size + 1
+  claim @waiting.last() is some(waiting)
+    and waiting.ended.launch.tries == old ended.launch.tries
+    and waiting.ended.launch.check == old ended.launch.check
+
   until = Clock.monotonic() + ended.launch.check.retry_after.duration
   @waiting.push(Waiting { ended: take ended, until })
 }
+
+pub spec fn Pool.has_waiting(self) -> Bool { not @waiting.is_empty() }
 
 // This is `forever` if no check is waiting.
 pub fn Pool.time_to_retry(self) -> Duration {
@@ -233,6 +253,16 @@ pub fn Pool.time_to_retry(self) -> Duration {
 
 // Starts the retries that are due, but only one batch, so that the caller can stop between batches.
 pub fn Pool.start_retries(edit self) {
+  // Only a waiting check is tried again, and its count goes on from where it was.
+  claim before Pool.admit(_, launch) {
+    any waiting in old @waiting {
+      waiting.ended.launch.tries == launch.tries
+        and waiting.ended.launch.check == launch.check
+        and waiting.ended.launch.attempt.group == launch.attempt.group
+        and waiting.ended.launch.attempt.started == launch.attempt.started
+    }
+  }
+
   now = Clock.monotonic()
   var orders = List<Order>()
   while orders.size < batch_size {
@@ -290,6 +320,8 @@ pub fn Pool.next_ended(edit self) -> Ended? {
       and (old @running).get(key) is some(launch)
       and launch.attempt.group == ended.launch.attempt.group
       and launch.attempt.started == ended.launch.attempt.started
+      and launch.check == ended.launch.check
+      and launch.tries == ended.launch.tries
       and not @running.has(key)
       and @running.size == old @running.size - 1
   }

@@ -141,6 +141,7 @@ fn Runner.start_round(edit self, edit store: Store) {
 spec fn is_round(round: [Launch], jobs: [Job], due: [Int], started: Moment) -> Bool {
   round.size == due.size and every i, launch in round {
     launch.position == due[i]
+      and launch.tries == 0
       and launch.attempt.started == started
       and jobs.get(due[i])
         == Job { group: launch.attempt.group, name: launch.name, check: launch.check }
@@ -167,6 +168,10 @@ fn count_round(edit store: Store, jobs: [Job], due: [Int], started: Moment) -> L
 
 // A signal may have come during a save or a launch, so this looks for one before each batch.
 fn Runner.start_retries(edit self, signals: SignalQueue) {
+  claim if old @was_signaled { Pool.start_retries never called }
+  claim before Pool.start_retries(_) { last SignalQueue.next returned none }
+  claim if Runner.handle called { @was_signaled }
+
   while not @was_signaled and @pool.time_to_retry() <= 0s {
     if signals.next(0s) is some(signal) { @handle(signal) } else { @pool.start_retries() }
   }
@@ -188,6 +193,11 @@ fn Runner.load(edit self, edit store: Store, now: Moment) -> Bool {
 // batches.
 fn Runner.record_exits(edit self, edit store: Store) {
   claim store.unsaved.is_empty() or @has_failed
+
+  // Only a signal makes a check's event from a failure that has a retry left, and it leaves no
+  // check waiting.
+  claim before record(_, ended) { old @was_signaled or not ended.needs_retry() }
+  claim if old @was_signaled { not @pool.has_waiting() }
 
   while @pool.next_ended() is some(ended) {
     log_try(ended)
