@@ -56,7 +56,7 @@ The owner has accepted these exceptions:
   holds no place while it waits for a retry.
 - At its timeout a check gets SIGKILL at once. Whatever a check started is killed when it ends.
 - A success counts only if the runner sees it by the timeout. So if the runner is suspended, checks
-  that are running may count as timed out.
+  that are running may count as timed out. A failure that it sees late is still a failure, and is retried.
 - While nobody reads the log, the checks go on, and up to 16 MB of lines wait in memory, which a kill
   loses. Later lines are dropped until the reader catches up, and one line gives their number. At exit
   the runner waits for its log to be read, then its table, and then any error about that table. Once

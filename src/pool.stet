@@ -10,7 +10,7 @@ import ./plan { Check, Words }
 import ./room { Room }
 
 // A check that has been counted as running, and is ready to start. `position` is its number in the
-// pool's Room, and `tries` counts the ones that have begun. They all share the one attempt.
+// pool's Room. `tries` is how many of its tries have begun, all of which share its one attempt.
 pub data Launch { attempt: Attempt, name: Text, check: Check, position: Size, tries: Size = 0 }
 
 // One group's checks from one round, which share their start time.
