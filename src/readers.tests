@@ -1,0 +1,52 @@
+// These tests run `report` and `alerts` while runners come and go, on a simulated machine whose
+// clock starts just after 09:00.
+import exec { Script }
+import server/scenarios { run_command, set_disk_fault, start_command, wait, write_file }
+import ./launcher { own_program }
+import ./main
+
+with scenarios
+
+// Its check passes in 20 s. One bad event overspends the budget and fires the alert.
+const plan = `
+  {"window": "1m", "groups": {"site": {"objective": 99.9, "period": "30d",
+    "checks": {"c": {"command": ["slow"], "interval": "1h", "timeout": "1m"}},
+    "alerts": {"page": {"burn": 14.4, "long": "2h", "short": "2h"}}}}}
+  `
+
+// The folder starts with five good events.
+fn with_history(scene: fn()) {
+  scenarios.run(main.main, autostart: false, files: [("plan", plan)], () => {
+    Exec.register(own_program, Script { steps: [:sleep(20s)] }, ["slow"])
+    write_file("data/2027-03-01T08:59:00Z.json", `{"length":60,"groups":{"site":{"good":5}}}`)
+    scene()
+  })
+}
+
+fn crash_mid_round() {
+  runner = start_command("run plan --data data")
+  wait(1s)
+  runner.signal(:kill)
+  wait(1s)
+}
+
+// The good, bad and running checks in a report.
+fn counts(table: Str) -> Text { table.lines()[1].words().list()[2..5].join(" ") }
+
+test "a crash's check is still bad while the next runner loads its windows" {
+  with_history(() => {
+    crash_mid_round()
+
+    // The runner is slow to load a window that the readers' shorter period doesn't reach.
+    write_file("brief", plan.replace("30d", "1d"))
+    for day in [10, 11] {
+      write_file("data/2027-02-{day}T00:00:00Z.json", `{"length":60,"groups":{}}`)
+    }
+
+    set_disk_fault(:stalled("data/2027-02-10T00:00:00Z.json"))
+    _ = start_command("run plan --data data")
+    wait(10ms)
+    expect run_command("alerts brief --data data").exit_code == 3
+    expect counts(run_command("report brief --data data").stdout) == "5 1 0"
+  })
+}
