@@ -1,6 +1,7 @@
 // These tests run `report` and `alerts` while runners come and go, on a simulated machine whose
 // clock starts just after 09:00.
 import exec { Script }
+import sim
 import server/scenarios { run_command, set_disk_fault, start_command, wait, write_file }
 import ./launcher { own_program }
 import ./main
@@ -48,5 +49,41 @@ test "a crash's check is still bad while the next runner loads its windows" {
     wait(10ms)
     expect run_command("alerts brief --data data").exit_code == 3
     expect counts(run_command("report brief --data data").stdout) == "5 1 0"
+  })
+}
+
+test "at every step of a restart, a crash's checks are bad and the new runner's aren't" {
+  with_history(() => {
+    // The crash is in the new runner's window or an earlier one, or an earlier release left it.
+    if each(true, false) {
+      crash_mid_round()
+    } else {
+      write_file("data/2027-03-01T09:00:00Z.json", `{"length":60,"groups":{"site":{"running":1}}}`)
+    }
+
+    wait(each(0m, 5m))
+    step = each(1..=150)
+    (run, answers) = sim.pause_at_file_operation(
+      step,
+      1m,
+      () => run_command("run plan --data data --rounds 1"),
+      _ => (run_command("report plan --data data"), run_command("alerts plan --data data")),
+    )
+
+    expect counts(run.stdout) == "6 1 0"
+    if step == 150 { expect answers is none }  // So no step was left out.
+    (report, alerts) = answers else return
+    expect counts(report.stdout) is "5 1 0" | "5 1 1" | "6 1 0" and alerts.exit_code == 3
+  })
+}
+
+test "a crash's check stays bad though the next runner's plan doesn't reach it" {
+  with_history(() => {
+    crash_mid_round()
+    wait(24h)
+    write_file("brief", plan.replace("30d", "1h"))
+    _ = start_command("run brief --data data")
+    wait(1s)
+    expect counts(run_command("report plan --data data").stdout) == "5 1 1"
   })
 }
