@@ -27,6 +27,7 @@
 13. For each of its turns, a check's command runs at most `retries` + 1 times, and never again once it
     has succeeded.
 14. A check with no retries runs once in each turn, and that run's exit is its event.
+15. Starting a runner never hides a bad event of its plan's periods from `report` or `alerts`.
 
 The owner has accepted these exceptions:
 - To rule 6: a period is whole windows, so good events from just before it can hide a miss. Setting the
@@ -66,8 +67,8 @@ The owner has accepted these exceptions:
 - Windows are aligned to the start of 1970 in UTC. A period or an alert's span ends now, and has every
   window that it touches, so it reaches back up to one window further than it says. Windows in the
   future aren't in it.
-- A report or `alerts` may reach back further than the live runner's plan. Checks that a dead runner
-  left in those older windows show as running, not bad, until the live one stops.
+- A check shows as running only while the runner that started it is alive. Otherwise it shows as
+  abandoned, whatever runner has started since, and however far back that one's plan reaches.
 - Running checks count toward no budget. Budgets use the plan's current objectives, and a group that's
   no longer in the plan keeps its events but isn't reported.
 - The burn rate is rounded up. It's `-` with no events, and `inf` for a bad event under an objective

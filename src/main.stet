@@ -11,6 +11,7 @@ import ./launcher
 import ./ledger
 import ./plan { Plan, Words }
 import ./pool
+import ./presence
 import ./report
 import ./room { Room }
 import ./runner
@@ -51,6 +52,7 @@ claim never uses files except [
   files.read,
   store.read_ledger,
   Store.open,
+  presence.is_alive,
   store.write_window,
   store.write_notices,
   launcher.start,

@@ -10,10 +10,14 @@ import logging
 import time
 import ./ledger { Attempt, Ledger, Outcome, Tally, WindowLength }
 import ./notices { AlertName, Notice, Notices }
+import ./presence { Presence }
 
-data SavedWindow { length: time.Seconds, groups: Map<Text, Tally> }
+// `runner` is the id of the runner whose checks are running, if any are.
+data SavedWindow { length: time.Seconds, groups: Map<Text, Tally>, runner: Text? = none }
 
 SavedWindow is Json { is_saved = true }
+
+fn has_running(groups: Map<Text, Tally>) -> Bool { groups.any((_, tally) => tally.running > 0) }
 
 const notices_file = "notices.json"
 
@@ -48,13 +52,13 @@ fn list_windows(folder: Path) -> List<Moment> {
   })
 }
 
-fn read_window(folder: Path, window: Moment, length: WindowLength) -> Map<Text, Tally> {
+fn read_window(folder: Path, window: Moment, length: WindowLength) -> SavedWindow {
   claim if succeeds {
     any io.read(path, _) returned contents {
       path == window_path(folder, window)
         and json.decode_strict<SavedWindow>(contents) returns saved
         and saved.length == length
-        and identical(saved.groups, result)
+        and identical(saved, result)
     }
   }
 
@@ -64,7 +68,7 @@ fn read_window(folder: Path, window: Moment, length: WindowLength) -> Map<Text, 
   }
 
   if saved.length != length { fail Problem.other_length(saved.length) }
-  saved.groups
+  saved
 }
 
 // A window that began before `from` isn't loaded, so one of another length mustn't reach past it.
@@ -93,21 +97,26 @@ fn write_window(folder: Path, window: Moment, saved: SavedWindow) {
   cores.without_blocking(() => io.save(window_path(folder, window), json.encode(saved) + "\n"))
 }
 
-// Reads a window's file into the ledger, and returns the tallies as they were saved. If `is_dead`,
-// the runner that saved it has gone, so the checks that it left running are abandoned.
+// Reads a window's file into the ledger, and returns the tallies as they were saved. The checks
+// that a dead runner left running are abandoned. A runner's own are all in memory, so if
+// `is_runner`, any in the file are a dead one's.
 fn load_window(
   edit ledger: Ledger,
   folder: Path,
   window: Moment,
-  is_dead: Bool,
+  is_runner: Bool,
 ) -> Map<Text, Tally> {
   claim before read_window(path, start, length) {
     path == folder and start == window and length == old ledger.length
   }
 
-  claim if succeeds { last read_window returned saved and identical(saved, result) }
+  // Checks are left as running exactly if the runner that saved them was found to be alive.
   claim if succeeds {
-    every group, saved in result { is_loaded_as(saved, ledger.tally(group, window), is_dead) }
+    last read_window returned saved
+      and identical(saved.groups, result)
+      and every group, tally in result {
+        is_loaded_as(tally, ledger.tally(group, window), is_runner or not was_alive(folder, saved))
+      }
   }
 
   claim ledger.length == old ledger.length and ledger.loaded_from == old ledger.loaded_from
@@ -115,14 +124,25 @@ fn load_window(
     other == window or ledger.tally(group, other) == (old ledger).tally(group, other)
   }
 
-  tallies = read_window(folder, window, ledger.length)
-  for group, saved in tallies {
-    var tally = copy saved
+  var saved = read_window(folder, window, ledger.length), is_dead = is_runner
+  while not is_dead and has_running(saved.groups) and not presence.is_alive(folder, saved.runner) {
+    // That runner may have ended its checks since the file was read, or another may have saved it.
+    latest = read_window(folder, window, ledger.length)
+    is_dead = latest.runner == saved.runner
+    saved = latest
+  }
+
+  for group, found in saved.groups {
+    var tally = copy found
     if is_dead { tally.abandon_running() }
     ledger.set(group, window, tally)
   }
 
-  tallies
+  saved.groups
+}
+
+spec fn was_alive(folder: Path, saved: SavedWindow) -> Bool {
+  last presence.is_alive(folder, saved.runner) returned true
 }
 
 spec fn is_loaded_as(saved: Tally, loaded: Tally, is_dead: Bool) -> Bool {
@@ -139,12 +159,12 @@ spec fn has_read_all(from: Moment, until: Moment?) -> Bool {
   }
 }
 
-// Reads the windows from `from` on, and changes no file. Unless a runner is alive, the checks that
-// are marked as running will never end, so they're read as the next runner will record them.
+// Reads the windows from `from` on, and changes no file. The checks that a dead runner left will
+// never end, so they're read as the next runner will record them.
 pub fn read_ledger(folder: Path, length: WindowLength, from: Moment) -> Ledger {
   claim if succeeds { result.length == length and result.loaded_from == from }
   claim if succeeds { has_read_all(from, none) }
-  claim never uses files except [files.read, io.lock, io.sync]
+  claim never uses files except [files.read, io.lock, io.sync, presence.is_alive]
 
   lock: io.Lock? = io.lock("{folder}/", 0s, shared: true) catch io.Error { reason: :busy, .. } {
     none
@@ -158,7 +178,7 @@ pub fn read_ledger(folder: Path, length: WindowLength, from: Moment) -> Ledger {
   var ledger = Ledger.new(length, from)
   for window in windows {
     if window >= from {
-      _ = load_window(edit ledger, folder, window, is_dead: lock is not none)
+      _ = load_window(edit ledger, folder, window, is_runner: false)
     }
   }
 
@@ -199,6 +219,7 @@ pub type Store {
   pub readonly ledger: Ledger,
   folder: Path,
   locks: (io.Lock, io.Lock),
+  presence: Presence,
   pub readonly unsaved: Set<Moment> = Set(),
   pub readonly notices: Notices,
   pub readonly has_unsaved_notices: Bool = false,
@@ -258,6 +279,7 @@ pub fn Store.open(folder: Path, length: WindowLength) -> Store {
     ledger: Ledger.new(length, end_of_time),
     folder,
     locks: (alone, alive),
+    presence: Presence.announce(folder),
     notices: read_notices(folder),
   }
 }
@@ -274,9 +296,9 @@ pub fn Store.load_from(edit self, from: Moment) {
       or @ledger.tally(group, window) == (old @ledger).tally(group, window)
   }
 
-  claim before load_window(_, folder, window, is_dead) {
+  claim before load_window(_, folder, window, is_runner) {
     // What's in memory may be newer than its file, and may have checks that really are running.
-    folder == old @folder and window < old @ledger.loaded_from and is_dead
+    folder == old @folder and window < old @ledger.loaded_from and is_runner
   }
 
   if @ledger.loaded_from <= from { return }
@@ -289,11 +311,10 @@ pub fn Store.load_from(edit self, from: Moment) {
   @ledger.mark_loaded(from)
 }
 
-// This runner's own running checks are all in memory, so any in the file are a dead runner's.
 fn Store.load(edit self, window: Moment) {
   proved require window < @ledger.loaded_from
 
-  for group, saved in load_window(edit @ledger, @folder, window, is_dead: true) {
+  for group, saved in load_window(edit @ledger, @folder, window, is_runner: true) {
     if saved.running == 0 { continue }
     logging.log(
       :warn,
@@ -373,15 +394,14 @@ pub fn Store.save(edit self) {
     folder == old @folder
       and saved.length == old @ledger.length
       and (old @ledger).has_tallies(window, saved.groups)
+      and (saved.runner == old @presence.id or not has_running(saved.groups))
   }
 
   for window in @unsaved.keys() {
     if not is_locked_by(@folder, @locks.1) { fail Problem.replaced }
-    write_window(@folder, window, SavedWindow {
-      length: @ledger.length,
-      groups: @ledger.tallies_in(window),
-    })
-
+    groups = @ledger.tallies_in(window)
+    runner: Text? = if has_running(groups) { @presence.id } else { none }
+    write_window(@folder, window, SavedWindow { length: @ledger.length, groups, runner })
     @unsaved.swap_remove(window)
   }
 

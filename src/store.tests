@@ -30,7 +30,7 @@ test "each window is saved in its own file, and the next run adds to it" {
   }
 
   expect io.list_names("data")
-    == ["1970-01-01T00:00:00Z.json", "1970-01-01T00:01:00Z.json", "runner.lock"]
+    == ["1970-01-01T00:00:00Z.json", "1970-01-01T00:01:00Z.json", "runner.id", "runner.lock"]
   expect saved_tally(0) == Tally { good: 2 } and saved_tally(60) == Tally { timed_out: 2 }
 }
 
@@ -47,8 +47,12 @@ test "checks that a dead runner left are abandoned, just once" {
 
 test "a live runner's checks are read as running, and a second runner is turned away" {
   var store = open_store()
-  Fs.files["data/1970-01-01T00:00:00Z.json"] = copy left_running.bytes
-  expect saved_tally(0) == Tally { good: 1, running: 2 }
+  attempt = store.begin("login", at(0))
+  store.record(0, :good)
+  store.save() catch _ { panic("the disk works") }
+  while_running = saved_tally(0) catch _ { panic("the disk works") }
+  store.finish(take attempt, :good)
+  expect while_running == Tally { good: 1, running: 1 }
   expect open_store() fails Problem.in_use
   store.save()
 }
