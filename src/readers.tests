@@ -87,3 +87,22 @@ test "a crash's check stays bad though the next runner's plan doesn't reach it" 
     expect counts(run_command("report plan --data data").stdout) == "5 1 1"
   })
 }
+
+test "a report that's stuck doesn't keep a runner from starting" {
+  with_history(() => {
+    // Only the report's longer period reaches the window that hangs.
+    write_file("brief", plan.replace("30d", "1d"))
+    for day in [10, 11] {
+      write_file("data/2027-02-{day}T00:00:00Z.json", `{"length":60,"groups":{}}`)
+    }
+
+    set_disk_fault(:stalled("data/2027-02-10T00:00:00Z.json"))
+    report = start_command("report plan --data data")
+    wait(1s)
+    _ = start_command("run brief --data data")
+    wait(1s)
+    expect Exec.calls.size == 1
+    set_disk_fault(:ok)
+    expect report.wait_for_exit(1s) == 0 and counts(report.stdout()) is "5 0 0" | "5 0 1"
+  })
+}
