@@ -2,7 +2,9 @@
 // clock starts just after 09:00.
 import exec { Script }
 import sim
-import server/scenarios { run_command, set_disk_fault, start_command, wait, write_file }
+import server/scenarios {
+  HostProcess, run_command, set_disk_fault, start_command, wait, write_file,
+}
 import ./launcher { own_program }
 import ./main
 
@@ -104,5 +106,72 @@ test "a report that's stuck doesn't keep a runner from starting" {
     expect Exec.calls.size == 1
     set_disk_fault(:ok)
     expect report.wait_for_exit(1s) == 0 and counts(report.stdout()) is "5 0 0" | "5 0 1"
+  })
+}
+
+// Starts a runner's only round, and returns it with the number that `sim.pause` knows it by.
+fn start_round() -> (HostProcess, Int) {
+  (runner, caller) = sim.pause_at_file_operation(
+    1,
+    1s,
+    () => {
+      started = start_command("run plan --data data --rounds 1")
+      wait(1s)
+      started
+    },
+    paused => paused,
+  )
+
+  (runner, caller else panic("a runner reads its plan"))
+}
+
+// What the last runner did, which it may do while a reader is suspended.
+type Ending = finishes | crashes | crashed_before | crashed_in_old_release
+
+test "wherever a reader is suspended, a runner starts at once, and the reader's answer is right" {
+  with_history(() => {
+    ending = each(Ending.all)
+    if ending is :crashed_before { crash_mid_round() }
+    if ending is :crashed_in_old_release {
+      write_file("data/2027-03-01T09:00:00Z.json", `{"length":60,"groups":{"site":{"running":1}}}`)
+    }
+
+    last = if ending is :finishes | :crashes { start_round() } else { none }
+    started = Exec.calls.size
+    command = each("report", "alerts")
+    step = each(1..=70)
+    (answer, was_suspended) = sim.pause_at_file_operation(
+      step,
+      1m,
+      () => run_command("{command} plan --data data"),
+      _ => {
+        if last is some((runner, caller)) {
+          sim.pause(caller, 0s)  // It was paused along with the reader.
+          if ending is :crashes { runner.signal(:kill) }
+          expect runner.wait_for_exit(20s) is not none
+        }
+
+        _ = start_command("run plan --data data")
+        wait(1s)
+        expect Exec.calls.size == started + 1
+        expect run_command("run plan --data data").stderr.contains("another runner")
+        true
+      },
+    )
+
+    if step == 70 { expect was_suspended is none }  // So no step was left out.
+
+    // These are the counts that the folder has had since the reader began.
+    right: List<Text> = match ending {
+      :finishes => ["5 0 1", "6 0 0", "6 0 1"]
+      :crashes => ["5 0 1", "5 1 0", "5 1 1"]
+      :crashed_before | :crashed_in_old_release => ["5 1 0", "5 1 1"]
+    }
+
+    if command == "report" {
+      expect right.has(counts(answer.stdout))
+    } else {
+      expect right.any(row => answer.exit_code == if row.contains(" 1 ") { 3 } else { 0 })
+    }
   })
 }
