@@ -28,6 +28,7 @@
     has succeeded.
 14. A check with no retries runs once in each turn, and that run's exit is its event.
 15. Starting a runner never hides a bad event of its plan's periods from `report` or `alerts`.
+16. No `report` or `alerts`, however slow, keeps a check from starting.
 
 The owner has accepted these exceptions:
 - To rule 6: a period is whole windows, so good events from just before it can hide a miss. Setting the
@@ -81,7 +82,10 @@ The owner has accepted these exceptions:
 - While the data folder hangs, no round or retry starts and signals wait. A call that gives up, as a
   read does after 30 s, ends the run as a failed save does.
 - A data folder has one runner at a time. If it's moved, removed or replaced, that runner's saves fail.
-  If only its runner.lock is deleted, a second runner waits for the first to end, and isn't refused.
+  So do they if its runner.id is, which it rewrites at each save. If only its runner.lock is deleted, a
+  second runner waits for the first to end, and isn't refused.
+- A report or `alerts` shows each window as it was when it read that one. So a slow one may include
+  the checks of a runner that started after it did.
 - A plan is refused if the period's saved windows have another length or one is damaged. If the clock
   is set back to such a window, the run ends as after a failed save, with no summaries or judgings that
   would need it. The plan is read once, at the start.

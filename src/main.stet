@@ -53,6 +53,7 @@ claim never uses files except [
   store.read_ledger,
   Store.open,
   presence.is_alive,
+  presence.Presence.renew,
   store.write_window,
   store.write_notices,
   launcher.start,

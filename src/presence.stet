@@ -1,30 +1,59 @@
 // Tells readers whether a runner is alive. Each runner has an id, which it saves with its running
 // checks. It also puts that in a new runner.id, which it keeps locked for as long as it lives.
+//
+// To try a lock is to hold it for a moment, and a reader may be suspended just then. But a reader
+// only tries the file of an id that it has seen in a window, which no runner has yet to lock.
+import cores
+import file_details
 import io
 import uuid
 
 fn id_path(folder: Path) -> Path { "{folder}/runner.id" }
 
-pub type Presence { pub readonly id: Text, file: io.File }
+fn open_id(folder: Path) -> io.File? {
+  io.open(id_path(folder)) catch io.Error { reason: :missing, .. } { none }
+}
 
-// The caller has to be the folder's only runner.
+pub type Presence { pub readonly id: Text, file: io.File, folder_lock: io.Lock }
+
+// The caller has to hold runner.lock.
 pub fn Presence.announce(folder: Path) -> Presence {
-  id = "{uuid.v4(Random.bytes(16))}"
+  // The last runner may be alive even so, if its runner.lock was deleted. An earlier release's has
+  // the folder locked. Both waits are for shared locks, so no reader can prolong them.
+  folder_lock = io.lock("{folder}/", shared: true)
+  if open_id(folder) is some(last) { last.lock(shared: true) }
 
-  // No runner outlives a power cut, so this needn't either.
+  // No runner outlives a power cut, so this file needn't either.
+  id = "{uuid.v4(Random.bytes(16))}"
   io.save(id_path(folder), id, durable: false)
   file = io.open_to_write(id_path(folder), create: false)
   file.lock(0s)
-  Presence { id, file }
+  Presence { id, file, folder_lock }
+}
+
+// Returns false if this runner's file has been moved or removed, alone or with its folder, since
+// another runner may then have the folder. Otherwise it writes the file again, so that a job which
+// deletes old windows by their age leaves it alone.
+pub fn Presence.renew(self, folder: Path) -> Bool {
+  cores.without_blocking(() => {
+    there = file_details.metadata(id_path(folder), follow: true) else return false
+    if not there.is_same_file(file_details.metadata_of(@file)) { return false }
+    @file.write_at(0, @id)
+    true
+  })
 }
 
 // Whether the runner that saved a window with this id is alive. Once it isn't, it never is again.
 pub fn is_alive(folder: Path, runner: Text?) -> Bool {
   claim never uses files except [files.read, io.File.lock]
 
-  id = runner else return false
-  file = io.open(id_path(folder)) catch io.Error { reason: :missing, .. } { return false }
-  if file.read_all() != id.bytes { return false }
+  // An earlier release's runner has no id, and locks the folder itself.
+  id = runner else return is_locked(io.open(folder))
+  file = open_id(folder) else return false
+  file.read_all() == id.bytes and is_locked(file)
+}
+
+fn is_locked(file: io.File) -> Bool {
   file.lock(0s, shared: true) catch io.Error { reason: :busy, .. } { return true }
   false
 }

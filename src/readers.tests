@@ -1,6 +1,7 @@
 // These tests run `report` and `alerts` while runners come and go, on a simulated machine whose
 // clock starts just after 09:00.
 import exec { Script }
+import io
 import sim
 import server/scenarios {
   HostProcess, run_command, set_disk_fault, start_command, wait, write_file,
@@ -173,5 +174,15 @@ test "wherever a reader is suspended, a runner starts at once, and the reader's 
     } else {
       expect right.any(row => answer.exit_code == if row.contains(" 1 ") { 3 } else { 0 })
     }
+  })
+}
+
+test "the checks of an earlier release's runner are running until it dies" {
+  with_history(() => {
+    write_file("data/2027-03-01T09:00:00Z.json", `{"length":60,"groups":{"site":{"running":1}}}`)
+    lock = io.lock("data/")
+    expect counts(run_command("report plan --data data").stdout) == "5 0 1"
+    _ = take lock
+    expect counts(run_command("report plan --data data").stdout) == "5 1 0"
   })
 }

@@ -277,6 +277,29 @@ test "however and whenever its folder is replaced, a runner writes only to the o
   })
 }
 
+test "if runner.lock is deleted, a second runner waits for the first to end" {
+  with_checks([("slow", "1h", "1m")], () => {
+    first = start_command("run plan --data data --rounds 1")
+    wait(1s)
+    io.remove("data/runner.lock")
+    second = start_command("run plan --data data --rounds 1")
+    wait(10s)
+    expect Exec.calls.size == 1 and windows() == ["09:00 0 0 0 0 1"]
+    expect first.wait_for_exit(1m) == 0 and second.wait_for_exit(1m) == 0
+    expect windows() == ["09:00 2 0 0 0 0"]
+  })
+}
+
+test "a runner keeps its runner.id as new as its windows, and saves nothing without it" {
+  with_checks([("silent", "1m", "5s")], () => {
+    runner = start_command("run plan --data data")
+    wait(10m + 30s)
+    expect io.stat("data/runner.id") is some(file) and Clock.now() - file.modified.moment() < 1m
+    io.remove("data/runner.id")
+    expect runner.wait_for_exit(1m) == 1 and Exec.calls.size == 11 and event_count() == 11
+  })
+}
+
 fn copy_folder(from: Path, to: Path) {
   io.make_folders(to)
   for name in io.list_names(from) { io.copy_file("{from}/{name}", "{to}/{name}") }

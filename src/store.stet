@@ -3,7 +3,6 @@
 // event. The alerts' last notices share one more file. Once checks may be running, each call on a
 // file is made `without_blocking`, so that a disk that hangs doesn't stop them from being timed.
 import cores
-import file_details
 import io
 import json { Json }
 import logging
@@ -46,7 +45,7 @@ fn window_path(folder: Path, window: Moment) -> Path { "{folder}/{file_name(wind
 
 // Returns the windows that have a file, and ignores any other name.
 fn list_windows(folder: Path) -> List<Moment> {
-  cores.without_blocking(() => io.list_names(folder)).filter_map(name => {
+  cores.without_blocking(() => io.list_names("{folder}/")).filter_map(name => {
     window = try time.parse(try name.strip_suffix(".json"))
     if file_name(window) == name { window } else { none }
   })
@@ -164,14 +163,10 @@ spec fn has_read_all(from: Moment, until: Moment?) -> Bool {
 pub fn read_ledger(folder: Path, length: WindowLength, from: Moment) -> Ledger {
   claim if succeeds { result.length == length and result.loaded_from == from }
   claim if succeeds { has_read_all(from, none) }
-  claim never uses files except [files.read, io.lock, io.sync, presence.is_alive]
-
-  lock: io.Lock? = io.lock("{folder}/", 0s, shared: true) catch io.Error { reason: :busy, .. } {
-    none
-  }
+  claim never uses files except [files.read, io.sync, presence.is_alive]
 
   // A runner may have been killed during a save, and a power cut mustn't undo what's reported.
-  if lock is not none { io.sync(folder) }
+  io.sync(folder)
 
   windows = list_windows(folder)
   refuse_overhang(folder, windows, from, length)
@@ -218,7 +213,7 @@ fn write_notices(folder: Path, saved: Notices) {
 pub type Store {
   pub readonly ledger: Ledger,
   folder: Path,
-  locks: (io.Lock, io.Lock),
+  alone: io.Lock,
   presence: Presence,
   pub readonly unsaved: Set<Moment> = Set(),
   pub readonly notices: Notices,
@@ -268,17 +263,15 @@ pub fn Store.open(folder: Path, length: WindowLength) -> Store {
 
   io.make_folders(folder)
 
-  // The first lock turns another runner away. The second tells reports that a runner is alive, and
-  // waits for any report that has already found that none is.
+  // This turns another runner away. No reader touches it.
   alone = io.lock("{folder}/runner.lock", 0s) catch io.Error { reason: :busy, .. } {
     fail Problem.in_use
   }
 
-  alive = io.lock("{folder}/")
   Store {
     ledger: Ledger.new(length, end_of_time),
     folder,
-    locks: (alone, alive),
+    alone,
     presence: Presence.announce(folder),
     notices: read_notices(folder),
   }
@@ -373,15 +366,6 @@ pub fn Store.mark_delivered(edit self, name: AlertName) {
 
 pub fn Store.is_saved(self) -> Bool { @unsaved.is_empty() and not @has_unsaved_notices }
 
-// A lock stays with its folder. If that has been moved or removed, another runner may have the one
-// that's now at its path.
-fn is_locked_by(folder: Path, lock: io.Lock) -> Bool {
-  cores.without_blocking(() => {
-    file_details.metadata(folder, follow: true) is some(there)
-      and there.is_same_file(file_details.metadata_of(lock.file))
-  })
-}
-
 // Makes every change durable. After a failure, the next call tries the rest again.
 pub fn Store.save(edit self) {
   claim if succeeds { @unsaved.is_empty() and not @has_unsaved_notices }
@@ -398,7 +382,7 @@ pub fn Store.save(edit self) {
   }
 
   for window in @unsaved.keys() {
-    if not is_locked_by(@folder, @locks.1) { fail Problem.replaced }
+    if not @presence.renew(@folder) { fail Problem.replaced }
     groups = @ledger.tallies_in(window)
     runner: Text? = if has_running(groups) { @presence.id } else { none }
     write_window(@folder, window, SavedWindow { length: @ledger.length, groups, runner })
@@ -407,7 +391,7 @@ pub fn Store.save(edit self) {
 
   // These come last, so that trouble with their file can't cost a check its event.
   if @has_unsaved_notices {
-    if not is_locked_by(@folder, @locks.1) { fail Problem.replaced }
+    if not @presence.renew(@folder) { fail Problem.replaced }
     write_notices(@folder, @notices)
     @has_unsaved_notices = false
   }

@@ -1,0 +1,79 @@
+#!/usr/bin/env python3
+# Restarts a runner beside real readers, with 100 groups and a full 30-day period.
+import json
+import os
+import signal
+import subprocess
+import time
+from concurrent.futures import ThreadPoolExecutor
+
+GROUPS = [f"g{n}" for n in range(100)]
+check = {"command": ["sh", "-c", "echo >> starts; sleep 100"], "interval": "10m", "timeout": "5m"}
+alerts = {"page": {"burn": 14.4, "long": "1h", "short": "1h"}}
+for name, period in [("plan", "30d"), ("brief", "1d")]:
+    group = {"objective": 99.999, "period": period, "checks": {"c": check}, "alerts": alerts}
+    with open(name, "w") as plan:
+        json.dump({"groups": dict.fromkeys(GROUPS, group)}, plan)
+
+os.mkdir("data")
+window = json.dumps({"length": 300, "groups": dict.fromkeys(GROUPS, {"good": 5})})
+latest = int(time.time()) // 300 * 300
+for n in range(30 * 24 * 12):
+    with open(time.strftime("data/%Y-%m-%dT%H:%M:%SZ.json", time.gmtime(latest - n * 300)), "w") as file:
+        file.write(window)
+
+started = []
+
+
+def start(verb, plan="plan"):
+    started.append(subprocess.Popen(
+        [os.environ["PROGRAM"], verb, plan, "--data", "data"],
+        stdout=subprocess.PIPE, stderr=subprocess.DEVNULL, text=True))
+    return started[-1]
+
+
+def wait_for_starts(count):
+    began = time.monotonic()
+    while not os.path.exists("starts") or os.path.getsize("starts") < count:
+        assert time.monotonic() - began < 30, "the round didn't start"
+        time.sleep(0.01)
+    return time.monotonic() - began
+
+
+def expect_one_bad_each(report):
+    table, _ = report.communicate(timeout=60)
+    assert [row.split()[3] for row in table.splitlines()[1:]] == ["1"] * len(GROUPS), table
+
+
+def keep_reading(verb, plan):
+    while os.path.getsize("starts") < 2 * len(GROUPS) and suspended.poll() is None:
+        reader = start(verb, plan)
+        if verb == "report":
+            expect_one_bad_each(reader)
+        else:
+            assert reader.communicate(timeout=60)[0].count(" firing ") == len(GROUPS) and reader.returncode == 3
+
+
+with ThreadPoolExecutor(3) as pool:
+    try:
+        crashed = start("run")
+        wait_for_starts(len(GROUPS))
+        crashed.kill()
+        crashed.wait()
+
+        suspended = start("report")
+        time.sleep(0.1)
+        suspended.send_signal(signal.SIGSTOP)
+
+        # The readers with the brief plan are quick, so they see each stage of the restart.
+        loops = [pool.submit(keep_reading, *job) for job in [("report", "plan"), ("report", "brief"), ("alerts", "brief")]]
+        start("run")
+        print(f"the round started in {wait_for_starts(2 * len(GROUPS)):.1f} s")
+        assert start("run").wait(30) == 1
+        for loop in loops:
+            loop.result()
+        suspended.send_signal(signal.SIGCONT)
+        expect_one_bad_each(suspended)
+    finally:
+        for process in started:
+            process.kill()
