@@ -29,6 +29,8 @@
 14. A check with no retries runs once in each turn, and that run's exit is its event.
 15. Starting a runner never hides a bad event of its plan's periods from `report` or `alerts`.
 16. No `report` or `alerts`, however slow, keeps a check from starting.
+17. When SIGTERM, SIGHUP or Ctrl-C stops the runner, each check that started gives exactly one event, and
+    no other gives any.
 
 The owner has accepted these exceptions:
 - To rule 6: a period is whole windows, so good events from just before it can hide a miss. Setting the
@@ -45,7 +47,10 @@ The owner has accepted these exceptions:
   later, or more on an overloaded machine, and a retry may be as late.
 - A check's event is that of its last try. Tries are numbered from 1 in the log, and each is logged once.
 - After a signal, a check that's waiting for a retry ends at once as failed, and so does one whose
-  running try then fails. A signal that comes while a batch of up to 16 is being launched stops the next.
+  running try then fails.
+- Commands are launched in batches of up to 16. A signal lets a batch that's being launched start, and
+  stops the later ones, though only a further Ctrl-C stops those of `notify`. The rest of a round gives no
+  event, and a group is judged for that round only if one of its checks started.
 - A round is saved before it starts. So after a crash, a check that was about to start, was waiting for
   a retry or had only just ended, counts as abandoned too. A kill early in a round makes all of it bad.
 - Trouble on the runner's own machine spends budget, so a try that can't be started has failed. If the
@@ -79,8 +84,8 @@ The owner has accepted these exceptions:
 - If a save of a window or a notice fails, the runner starts no more checks, waits for the running
   commands, tries again as they end, and exits with 1. It judges and sends only while all is saved.
   The checks that have started still get their retries.
-- While the data folder hangs, no round or retry starts and signals wait. A call that gives up, as a
-  read does after 30 s, ends the run as a failed save does.
+- While the data folder hangs, no round or retry starts and signals wait, each in its turn. A call that
+  gives up, as a read does after 30 s, ends the run as a failed save does.
 - A data folder has one runner at a time. If it's moved, removed or replaced, that runner's saves fail.
   So do they if its runner.id is, which it rewrites at each save. If only its runner.lock is deleted, a
   second runner waits for the first to end, and isn't refused.

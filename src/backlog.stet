@@ -7,6 +7,7 @@ import net { Net }
 import sockets { SignalQueue }
 import system { LogLevel, LogRecord }
 import tasks
+import ./inbox
 
 // This holds some 40,000 failures with all of their errors.
 pub const max_bytes = 16 << 20
@@ -76,7 +77,7 @@ pub fn write_during<R, E>(work: fn() -> R fails E) -> R fails E {
 // Runs work that waits for a stream's reader, but for only 5 s once there has been a signal.
 pub fn wait_for_reader<E>(signals: SignalQueue, edit was_signaled: Bool, work: fn() fails E) {
   tasks.cancel_when_with(edit was_signaled, work, (edit has_come) => {
-    if not has_come { has_come = signals.next() is not none }
+    if not has_come { has_come = inbox.next(signals) is not none }
     _ = tasks.sleep(5s)
   })
 }

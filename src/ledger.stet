@@ -151,6 +151,9 @@ pub fn Ledger.withdraw(edit self, take attempt: Attempt) {
   var tally = @tally(group, start)
   tally.running -= 1
   @set(group, start, tally)
+
+  // Otherwise the group would be listed in a window where it started nothing.
+  if tally == Tally {} { @groups[group].swap_remove(start) }
 }
 
 // Whether these are the ledger's tallies in this window. A group that's left out has no checks.

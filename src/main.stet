@@ -3,10 +3,10 @@
 // budget alerts PLAN --data FOLDER
 import cli
 import io
-import sockets
 import unix { Process }
 import ./alert { State }
 import ./backlog { Backlog }
+import ./inbox
 import ./launcher
 import ./ledger
 import ./plan { Plan, Words }
@@ -67,7 +67,8 @@ claim never uses ledger.Ledger.mark_loaded except [Store.load_from]
 // The runner's claims cover every way that a check is counted, started or ended.
 claim never uses Store.begin except [runner.count_round]
 claim never uses runner.count_round except [runner.Runner.start_round]
-claim never uses pool.Pool.start except [runner.Runner.start_round]
+claim never uses runner.Runner.launch_round except [runner.Runner.start_round]
+claim never uses pool.Pool.start except [runner.Runner.launch_round]
 claim never uses pool.Pool.start_retries except [runner.Runner.start_retries]
 claim never uses pool.Pool.admit except [pool.Pool.start, pool.Pool.start_retries]
 claim never uses Store.withdraw except [runner.Runner.start_round]
@@ -95,7 +96,7 @@ fn run_checks(checks: Plan, options: Run) -> u8 {
 fn run_plan(checks: Plan, room: Room, options: Run) -> u8 {
   var saved = Store.open(options.data.path(), checks.window.duration)
   saved.load_from(checks.horizon_with_alerts(Clock.now()))
-  sockets.receive_signals([:int, :term, :hup], signals => {
+  inbox.listen_during(signals => {
     ending = runner.run(checks, edit saved, room, options.rounds, signals)
     var was_signaled = ending.was_signaled
     backlog.drain(signals, edit was_signaled)

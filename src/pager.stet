@@ -5,7 +5,7 @@ import ./alert
 import ./ledger { Attempt }
 import ./notices { AlertName, Notice }
 import ./plan { Alert, Group, Plan }
-import ./pool { Delivery, Pool, Round }
+import ./pool { Delivery, Pool, Round, batch_size }
 import ./report { Standing }
 import ./store { Store }
 
@@ -157,7 +157,15 @@ fn variables_of(name: AlertName, notice: Notice) -> List<Variable> {
   ]
 }
 
-pub fn Pager.send_due(edit self, edit pool: Pool) { pool.send(replace(edit @due, Map()).values()) }
+pub fn Pager.has_due(self) -> Bool { not @due.is_empty() }
+
+// Sends a batch of the notices that are due.
+pub fn Pager.send_due(edit self, edit pool: Pool) {
+  deliveries = @due.values()
+  batch = deliveries.first_items(batch_size)
+  @due.retain((name, _) => not batch.any(delivery => delivery.name == name))
+  pool.send(batch)
+}
 
 // Call this only once the notices are saved, so that a crash can't make the log repeat one.
 pub fn Pager.log_notices(edit self) {

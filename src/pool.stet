@@ -60,8 +60,8 @@ pub fn outcome_of(status: exec.ExitStatus) -> Outcome {
 }
 
 // A check's timeout begins with its batch, and isn't enforced until all of that has started, so
-// batches are small.
-const batch_size = 16
+// batches are small. Each call starts just one, so that the caller can heed signals between them.
+pub const batch_size = 16
 
 // A check is killed without a grace period. The end of its errors is kept for the log.
 const stop_options = exec.StopOptions { grace: 0s, error_bytes: 300 }
@@ -219,12 +219,13 @@ fn Pool.admit(edit self, take launch: Launch) -> Order? {
   none
 }
 
-// Starts all of the checks. One that can't be started ends at once, with the reason as its status.
-pub fn Pool.start(edit self, take round: List<Launch>) {
-  proved require every launch in round { launch.tries == 0 }
+// Starts a batch of checks. One that can't be started ends at once, with the reason as its status.
+pub fn Pool.start(edit self, take batch: List<Launch>) {
+  proved require batch.size <= batch_size
+  proved require every launch in batch { launch.tries == 0 }
 
   var orders = List<Order>()
-  for launch in take round {
+  for launch in take batch {
     if @admit(take launch) is some(order) { orders.push(order) }
   }
 
@@ -243,7 +244,7 @@ pub fn Pool.retry_later(edit self, take ended: Ended) {
   @waiting.push(Waiting { ended: take ended, until })
 }
 
-pub spec fn Pool.has_waiting(self) -> Bool { not @waiting.is_empty() }
+pub fn Pool.has_waiting(self) -> Bool { not @waiting.is_empty() }
 
 // This is `forever` if no check is waiting.
 pub fn Pool.time_to_retry(self) -> Duration {
@@ -251,7 +252,7 @@ pub fn Pool.time_to_retry(self) -> Duration {
   first - Clock.monotonic()
 }
 
-// Starts the retries that are due, but only one batch, so that the caller can stop between batches.
+// Starts a batch of the retries that are due.
 pub fn Pool.start_retries(edit self) {
   // Only a waiting check is tried again, and its count goes on from where it was.
   claim before Pool.admit(_, launch) {
@@ -280,8 +281,10 @@ pub fn Pool.cancel_retry(edit self) -> Ended? {
   take waiting.ended
 }
 
-// Starts these `notify` commands. An alert has one at a time, so its own place is always free.
+// Starts a batch of `notify` commands. An alert has one at a time, so its own place is always free.
 pub fn Pool.send(edit self, deliveries: [Delivery]) {
+  proved require deliveries.size <= batch_size
+
   var orders = List<Order>()
   for delivery in deliveries {
     Delivery { name, position, command, timeout, variables } = delivery
@@ -295,13 +298,13 @@ pub fn Pool.send(edit self, deliveries: [Delivery]) {
   @launch(orders)
 }
 
-fn Pool.launch(edit self, orders: [Order]) {
-  for batch in orders.chunks(batch_size) {
-    began = Clock.monotonic()
-    results =
-      @watch_during(() => tasks.map(batch, order => launcher.start(order.command, order.variables)))
-    for i, started in take results { @processes.add(batch[i], started, began) }
-  }
+fn Pool.launch(edit self, batch: [Order]) {
+  proved require batch.size <= 16
+
+  began = Clock.monotonic()
+  results =
+    @watch_during(() => tasks.map(batch, order => launcher.start(order.command, order.variables)))
+  for i, started in take results { @processes.add(batch[i], started, began) }
 }
 
 // Waits until `next_ended` or `next_sent` has something to return, or the task is canceled.

@@ -39,6 +39,7 @@ fn run_round(
     }
 
     round.push(Launch { attempt: ledger.begin("site", Moment.epoch()), name, check, position })
+    if round.size == batch_size { pool.start(replace(edit round, [])) }
   }
 
   pool.start(take round)

@@ -253,9 +253,9 @@ test "a signal during a round's slow save stops the earlier round's retry" {
     wait(5s)
     set_disk_fault(:ok)
 
-    // The second round was already counted, so it has its first try.
-    expect runner.wait_for_exit(1s) == 0 and runs_of("web") == 2
-    expect windows() == ["web 09:00 1 1 0 0 0"]
+    // The second round was already counted, and is taken back.
+    expect runner.wait_for_exit(1s) == 0 and runs_of("web") == 1
+    expect windows() == ["web 09:00 0 1 0 0 0"]
   })
 }
 
@@ -284,7 +284,12 @@ test "whatever fails, a check that's retried is one event, and isn't run too oft
     // Unlike Exec.calls, this has the starts that were made to fail.
     tries = Exec.spawn.calls.size - 1
     expect running == 0 and good + bad <= 2 and tries <= 3
-    if tries > 0 or result.exit_code == 0 { expect good + bad == 2 }
+    if tries > 0 { expect good + bad == 2 }
+
+    // Only a signal can keep a run that succeeds from starting its check, which then has no event.
+    if tries == 0 and result.exit_code == 0 {
+      expect good + bad == 1 and result.stderr.contains("stopping once the running checks end")
+    }
 
     // Only its third run can succeed, and a fault may make that fail too.
     if good == 2 { expect runs_of("web") == 4 } else { expect good == 1 }

@@ -6,6 +6,7 @@ import logging
 import sockets { SignalQueue }
 import tasks
 import unix
+import ./inbox
 import ./ledger { Ledger }
 import ./notices { AlertName }
 import ./pager { Pager }
@@ -81,11 +82,11 @@ pub fn run(
   }
 
   loop {
-    if not runner.is_stopping { runner.start_round(edit store) }
+    if not runner.is_stopping { runner.start_round(edit store, signals) }
     runner.start_retries(signals)
     runner.record_exits(edit store)
     runner.judge_alerts(edit store)
-    runner.send_notices(store)
+    runner.send_notices(store, signals)
     runner.close_windows(edit store)
     if runner.is_stopping and runner.pool.is_empty() { break }
     if runner.wait(store.ledger, signals) is some(signal) { runner.handle(signal) }
@@ -99,20 +100,20 @@ pub fn run(
   Ending { is_saved: not has_failed, was_signaled }
 }
 
-fn Runner.start_round(edit self, edit store: Store) {
-  // A round is counted, then saved, and only then started. One that starts is never withdrawn.
+fn Runner.start_round(edit self, edit store: Store, signals: SignalQueue) {
+  // A round is counted, then saved, and only then started.
   claim before Store.begin(_, _, _) { Store.save never called }
-  claim before Pool.start(_, _) { last Store.save returned _ }
-  claim if Pool.start called { Store.withdraw never called }
+  claim before Runner.launch_round(_, _, _, _) { last Store.save returned _ }
 
   // It has the checks that are due, and all of them have a start time that the clock gave.
-  claim before Pool.start(_, round) {
+  claim before Runner.launch_round(_, _, round, _) {
     last Schedule.take_due returned due
       and any Clock.now returned started { is_round(round, old @jobs, due, started) }
   }
 
-  // Each is counted once.
-  claim before Pool.start(_, round) { Store.begin.calls.size == round.size }
+  // Each is counted once, and only a signal takes any back from a round that was saved.
+  claim before Runner.launch_round(_, _, round, _) { Store.begin.calls.size == round.size }
+  claim if Runner.launch_round called and not @was_signaled { Store.withdraw never called }
 
   due = @schedule.take_due(clock.since(@began))
   if due.is_empty() { return }
@@ -128,13 +129,36 @@ fn Runner.start_round(edit self, edit store: Store) {
     return @give_up("{e}")
   }
 
-  @open_windows.add(store.ledger.window_of(started))
-  for launch in round { @pager.expect_end_of(@plan, launch.attempt) }
-  @pool.start(take round)
+  @launch_round(edit store, take round, signals)
   if @rounds_left is some(left) {
     @rounds_left = left - 1
     if left == 1 { @is_stopping = true }
   }
+}
+
+// Starts a round a batch at a time. After a signal the rest is withdrawn, and so gives no event.
+fn Runner.launch_round(
+  edit self,
+  edit store: Store,
+  take round: List<Launch>,
+  signals: SignalQueue,
+) {
+  proved require every launch in round { launch.tries == 0 }
+  claim if old @was_signaled { Pool.start never called }
+  claim before Pool.start(_, _) { last Runner.is_signaled returned false }
+  claim if not @was_signaled { Store.withdraw never called }
+
+  while not round.is_empty() and not @is_signaled(signals) {
+    rest = round.split_off(min(round.size, pool.batch_size))
+    for launch in round {
+      @open_windows.add(store.ledger.window_of(launch.attempt.started))
+      @pager.expect_end_of(@plan, launch.attempt)
+    }
+
+    @pool.start(replace(edit round, take rest))
+  }
+
+  for launch in take round { store.withdraw(take launch.attempt) }
 }
 
 // Whether a round has the jobs at these positions, each with an attempt for its own group.
@@ -166,15 +190,23 @@ fn count_round(edit store: Store, jobs: [Job], due: [Int], started: Moment) -> L
   round
 }
 
-// A signal may have come during a save or a launch, so this looks for one before each batch.
 fn Runner.start_retries(edit self, signals: SignalQueue) {
   claim if old @was_signaled { Pool.start_retries never called }
-  claim before Pool.start_retries(_) { last SignalQueue.next returned none }
+  claim before Pool.start_retries(_) { last Runner.is_signaled returned false }
   claim if Runner.handle called { @was_signaled }
 
-  while not @was_signaled and @pool.time_to_retry() <= 0s {
-    if signals.next(0s) is some(signal) { @handle(signal) } else { @pool.start_retries() }
-  }
+  while @pool.time_to_retry() <= 0s and not @is_signaled(signals) { @pool.start_retries() }
+}
+
+// Whether there has been a signal. One may have come during a save or a launch, so ask before each
+// batch.
+fn Runner.is_signaled(edit self, signals: SignalQueue) -> Bool {
+  claim result == @was_signaled
+  claim result == (old @was_signaled or inbox.next returned some(_))
+  claim inbox.next called
+
+  @handle_signals(signals)
+  @was_signaled
 }
 
 // Loads the windows that count at this time, or else gives up and returns false. This only reads if
@@ -269,11 +301,18 @@ fn Runner.judge_alerts(edit self, edit store: Store) {
 }
 
 // A notice is on the disk before it's sent, so a crash can't make the next runner contradict it.
-fn Runner.send_notices(edit self, store: Store) {
-  claim (Pager.send_due called)
-    == (store.unsaved.is_empty() and not store.has_unsaved_notices and not old @is_abandoning)
+fn Runner.send_notices(edit self, store: Store, signals: SignalQueue) {
+  claim if Pager.send_due called {
+    store.unsaved.is_empty() and not store.has_unsaved_notices and not old @is_abandoning
+  }
 
-  if store.is_saved() and not @is_abandoning { @pager.send_due(edit @pool) }
+  claim if store.is_saved() and not @is_abandoning { not @pager.has_due() }
+
+  while store.is_saved() and @pager.has_due() {
+    @handle_signals(signals)
+    if @is_abandoning { return }
+    @pager.send_due(edit @pool)
+  }
 }
 
 // Starts no more checks. The running ones go on, and each later save tries again to record them.
@@ -323,11 +362,18 @@ fn time_to_close(ledger: Ledger, window: Moment, now: Moment) -> Duration {
 
 // Waits for an exit, a signal, the next round or retry, or the end of a window.
 fn Runner.wait(edit self, ledger: Ledger, signals: SignalQueue) -> unix.SignalKind? {
+  // A signal that came while notices were being sent has yet to end the waiting checks.
+  if @was_signaled and @pool.has_waiting() { return none }
+
   var time = if @is_stopping { forever } else { @schedule.next_round() - clock.since(@began) }
   time = min(time, @pool.time_to_retry())
   for window in @open_windows { time = min(time, time_to_close(ledger, window, Clock.now())) }
-  (_, signal) = tasks.race(() => @pool.wait_for_exit(), () => signals.next(max(time, 0s)))
+  (_, signal) = tasks.race(() => @pool.wait_for_exit(), () => inbox.next(signals, max(time, 0s)))
   signal
+}
+
+fn Runner.handle_signals(edit self, signals: SignalQueue) {
+  while inbox.next(signals, 0s) is some(signal) { @handle(signal) }
 }
 
 // Abandoning checks spends budget, so it takes a further Ctrl-C. A repeat of SIGTERM or SIGHUP

@@ -1,6 +1,7 @@
 // These tests signal the real main while it launches many commands, on a simulated machine whose
 // clock starts just after 09:00. A batch takes about 2 ms there.
 import exec { Script }
+import sim
 import tasks
 import server/scenarios { run_command, set_disk_fault, start_command, wait }
 import ./launcher { own_program }
@@ -116,6 +117,7 @@ test "whatever is being launched, a second Ctrl-C starts no further batch at all
 
 test "signals that come while the data folder hangs all count, and stop the round that's being saved" {
   with_groups([large_group().replace(`"1h"`, `"5s"`)], () => {
+    sim.set_max_delay(0ms)  // Otherwise the fakes take seconds to report 200 exits.
     runner = start_command("run plan --data data --rounds 2")
     wait(4s)
     set_disk_fault(:stalled("data"))
