@@ -219,3 +219,35 @@ test "an alert may reach back further than any period, and a report doesn't" wit
     expect run_command("report plan --data data").exit_code == 0
   })
 }
+
+// A plan with one group, which has these checks and an alert with this short span.
+fn short_plan(short: Str, checks: Str) -> Text {
+  "\{\"window\": \"250ms\", \"groups\": \{\"web\": \{\"objective\": 99.9, \"checks\": \{{checks}},"
+    + "\"alerts\": \{\"page\": \{\"burn\": 14.4, \"long\": \"1h\", \"short\": \"{short}\"}}}}}"
+}
+
+test "every command refuses a plan in which a check that never passes could leave the short span"
+    with scenarios {
+  (short, checks) = each(
+    (
+      "5s",
+      `"up": {"command": ["true"], "interval": "500ms", "timeout": "100ms"},`
+        + `"down": {"command": ["false"], "interval": "2s", "timeout": "100ms", "retries": 2, "retry_after": "2s"}`,
+    ),
+    (
+      "5m",
+      `"c": {"command": ["true"], "interval": "4m", "timeout": "10s", "retries": 2, "retry_after": "15s"}`,
+    ),
+    (
+      "5m",
+      `"often": {"command": ["true"], "interval": "1m", "timeout": "10s"},`
+        + `"seldom": {"command": ["true"], "interval": "290s", "timeout": "10s"}`,
+    ),
+  )
+  scenarios.run(main, autostart: false, files: [("plan", short_plan(short, checks))], () => {
+    Exec.only_scripts = true
+    result = run_command(each("run --rounds 1", "report", "alerts") + " plan --data data")
+    expect result.exit_code == 2 and result.stdout == "" and result.stderr.contains("short")
+    expect not io.exists("data")
+  })
+}
