@@ -463,3 +463,39 @@ test "however checks and notifies end and the runner is restarted, each alert is
     }
   })
 }
+
+type Seconds = Int where 1 <= it <= 4
+type ShortSeconds = Int where 1 <= it <= 16
+type FewRetries = Int where 0 <= it <= 2
+
+test "under any plan that's accepted, a check that never passes pages once and sends no all-clear" (
+  interval: Seconds,
+  timeout: Seconds,
+  retries: FewRetries,
+  retry_after: Seconds,
+  short: ShortSeconds,
+) {
+  with_plan([], () => {
+    // Under this objective, the alert is ok only if its short span has no failure.
+    write_file(
+      "plan",
+      """
+        \{"window": "250ms", "groups": \{"web": \{"objective": 100,
+          "alerts": \{"page": \{"burn": 1, "long": "1m", "short": "{short}s"}},
+          "checks": \{
+            "up": \{"command": ["up"], "interval": "500ms", "timeout": "100ms"},
+            "down": \{"command": ["failing"], "interval": "{interval}s", "timeout": "{timeout}s",
+              "retries": {retries}, "retry_after": "{retry_after}s"}}}}}
+        """,
+    )
+    Exec.register(own_program, Script { code: 1, steps: [:sleep(timeout * 1s - 50ms)] }, [
+      "failing",
+    ])
+    result = run_command("run plan --data data --rounds {2 * (short + interval) + 2}")
+    if result.exit_code == 2 {
+      expect short <= interval + timeout * (retries + 1) + retry_after * retries
+    } else {
+      expect logged(result.stderr).map(line => copy line[..18]) == ["warn: alert firing"]
+    }
+  })
+}

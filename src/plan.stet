@@ -62,6 +62,22 @@ pub data Group {
     alerts.all((_, alert) => checks.all((_, check) => alert.short.duration > check.longest_time())),
     "each alert's short must be longer than each check can take, with its retries and waits"
 
+// A turn's event stays in every short span of its group until the check's next turn has had time to
+// end. So a check that keeps failing never leaves a span with only the others' successes.
+pub proof fn event_outlasts_next_turn(group: Group, ledger: Ledger, started: Moment, now: Moment) {
+  require Moment.epoch() <= started <= now
+
+  claim every _, alert in group.alerts {
+    every _, check in group.checks {
+      tries = check.timeout.duration.micros() * (check.retries + 1)
+      waits = check.retry_after.duration.micros() * check.retries
+      if (now - started).micros() <= check.interval.duration.micros() + tries + waits {
+        ledger.is_recent(ledger.window_of(started), alert.short.duration, now)
+      }
+    }
+  }
+}
+
 pub data Plan { window: Span = Span { duration: 5m }, groups: Map<Text, Group> }
   where not groups.is_empty(), "must have a group"
 
