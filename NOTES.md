@@ -98,8 +98,6 @@ The owner has accepted these exceptions:
   of alerts that have left the plan. `report` reads neither.
 - An alert's `short` is no longer than its `long`, and its threshold is above 0, with at most two
   decimal places. It's `no-data` if the short span has no events.
-- Every command refuses a plan unless each alert's `short` is longer than every check of its group can
-  take with its retries.
 - A group's alerts are judged whenever all of its checks from one round have ended and been saved, and
   at no other time. So a notice that an earlier run left undelivered waits for the group's first round.
 - A judging counts every saved event, as the report does. So if a group's rounds overlap, a quick

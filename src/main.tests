@@ -246,8 +246,8 @@ test "every command refuses a plan in which a check that never passes could leav
   )
   scenarios.run(main, autostart: false, files: [("plan", short_plan(short, checks))], () => {
     Exec.only_scripts = true
-    result = run_command(each("run --rounds 1", "report", "alerts") + " plan --data data")
+    result = run_command(each("run --rounds 1", "report", "alerts") + " plan --data fresh")
     expect result.exit_code == 2 and result.stdout == "" and result.stderr.contains("short")
-    expect not io.exists("data")
+    expect not io.exists("fresh")
   })
 }

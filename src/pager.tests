@@ -423,9 +423,9 @@ test "however checks and notifies end and the runner is restarted, each alert is
     model => "\"{model.name}\": \{\"burn\": {model.threshold}e-2, \"long\": \"{model.long}m\", \"short\": \"{model.short}m\", \"notify\": [\"{model.name}\"], \"timeout\": \"24500ms\"}"
   )
 
-  // A check's timeout has to be shorter than the alerts' short spans.
+  // A check's interval and timeout have to add up to less than the alerts' short spans.
   web = group("web", ["first", "second"], alerts.join(","))
-  with_plan([web.replace(`"timeout": "1m"`, `"timeout": "59s"`)], () => {
+  with_plan([web.replace(`"timeout": "1m"`, `"timeout": "49s"`)], () => {
     var rng = random.new(seed), bad_counts = List<Int>(), is_outage = false
     began = Clock.monotonic()
     var runner = start_command("run plan --data data")

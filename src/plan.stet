@@ -38,6 +38,9 @@ fn Check.longest_time(self) -> Duration {
   @timeout.duration * (@retries + 1) + @retry_after.duration * @retries
 }
 
+// The longest from the start of one turn to the end of the next.
+fn Check.longest_gap(self) -> Duration { @interval.duration + @longest_time() }
+
 pub type Threshold = Rate where it > 0, "must be above 0"
 
 pub data Alert {
@@ -58,9 +61,9 @@ pub data Group {
   alerts: Map<Text, Alert> = Map(),
 }
   where not checks.is_empty(), "must have a check",
-    // Events are filed by start time, so a slower check could leave the span before it's judged.
-    alerts.all((_, alert) => checks.all((_, check) => alert.short.duration > check.longest_time())),
-    "each alert's short must be longer than each check can take, with its retries and waits"
+    // Events are filed by start time, so one could otherwise leave the span before the next is in.
+    alerts.all((_, alert) => checks.all((_, check) => alert.short.duration > check.longest_gap())),
+    "each alert's short must be longer than each check's interval plus its longest time, with its retries and waits"
 
 // A turn's event stays in every short span of its group until the check's next turn has had time to
 // end. So a check that keeps failing never leaves a span with only the others' successes.

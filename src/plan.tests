@@ -102,9 +102,9 @@ test "any other alert is a bad plan" {
   expect problem(with_alerts("{page}, {page}")).ends_with("appears twice")
 }
 
-const too_short = `"groups.*, line 3": each alert's short must be longer than each check can take`
+const too_short = `"groups.*, line 3": each alert's short must be longer than each check's interval`
 
-// The example, with this timeout and these settings for a second check, and two alerts.
+// The example, with this timeout and these settings for a second check, every 1m, and two alerts.
 fn slow_check_problem(timeout: Str, settings: Str) -> Text {
   alerts = page.replace("page", "ticket").replace("5m", "30m") + ", " + page
   check =
@@ -112,13 +112,21 @@ fn slow_check_problem(timeout: Str, settings: Str) -> Text {
   problem(with_alerts(alerts).replace(`"10s"}`, `"10s"}, ` + check))
 }
 
-test "each alert's short has to be longer than each check of its group can take" {
-  expect slow_check_problem("5m", "").starts_with(too_short)
-  expect slow_check_problem("299999ms", `, "retry_after": "1h"`) == "none"
-  expect slow_check_problem("1m", `, "retries": 2, "retry_after": "1m"`).starts_with(too_short)
-  expect slow_check_problem("1m", `, "retries": 2, "retry_after": "59999ms"`) == "none"
-  expect slow_check_problem("149500ms", `, "retries": 1`).starts_with(too_short)
-  expect slow_check_problem("149499ms", `, "retries": 1`) == "none"
+test "each alert's short has to be longer than each check's interval and longest time" {
+  expect slow_check_problem("4m", "").starts_with(too_short)
+  expect slow_check_problem("239999ms", `, "retry_after": "1h"`) == "none"
+  expect slow_check_problem("40s", `, "retries": 2, "retry_after": "1m"`).starts_with(too_short)
+  expect slow_check_problem("40s", `, "retries": 2, "retry_after": "59999ms"`) == "none"
+  expect slow_check_problem("119500ms", `, "retries": 1`).starts_with(too_short)
+  expect slow_check_problem("119499ms", `, "retries": 1`) == "none"
+}
+
+test "each check's interval goes with its own longest time" {
+  expect problem(with_alerts(page).replace(`"1m"`, `"290s"`)).starts_with(too_short)
+  patient = `"patient": {"command": ["x"], "interval": "1m", "timeout": "239s"}`
+  plan = with_alerts(page).replace(`"1m"`, `"239s"`)
+  expect problem(plan.replace(`"10s"}`, `"10s", "retries": 2, "retry_after": "15s"}, ` + patient))
+    == "none"
 }
 
 test "a check's time can't overflow to pass for a short one" {

@@ -25,7 +25,7 @@ together = f"echo $BUDGET_GROUP $BUDGET_ALERT >> told; until [ $(wc -l < told) =
 alert = {"burn": 14.4, "long": "30d", "short": "1h"}
 alerts = {name: {**alert, "notify": ["sh", "-c", together], "timeout": "60s"} for name in ALERTS}
 alerts[ALERTS[0]] = {**alert, "notify": ["sleep", "100"], "timeout": "1s"}
-checks = {"c": {"command": ["false"], "interval": "1h", "timeout": "60s"}}
+checks = {"c": {"command": ["false"], "interval": "10m", "timeout": "60s"}}
 with open("plan.json", "w") as plan:
     json.dump({"groups": {name: {"objective": 99.9, "checks": checks, "alerts": alerts} for name in GROUPS}}, plan)
 

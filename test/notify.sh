@@ -6,7 +6,7 @@ set -eu
 write_plan() {
   cat > plan.json <<END
 {"groups": {"web/eu 1": {"objective": 50,
-  "checks": {"home": {"command": ["$1"], "interval": "1h", "timeout": "30s"}},
+  "checks": {"home": {"command": ["$1"], "interval": "10m", "timeout": "30s"}},
   "alerts": {"page": {"burn": 1.5, "long": "1h", "short": "30m", "notify": ["sh", "-c", "$2"], "timeout": "$3"}}}}}
 END
 }
