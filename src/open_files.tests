@@ -3,7 +3,7 @@ import exec { Script }
 import io
 import sim
 import unix { Process }
-import server/scenarios { CommandResult, run_command, write_file }
+import server/scenarios { CommandResult, run_command, start_command, wait }
 import ./launcher { own_program }
 import ./main
 
@@ -43,5 +43,47 @@ test "a plan whose overlapping turns just fit spends no budget" {
   with_checks(List.filled(80, overlapping), () => {
     Exec.register(own_program, Script { steps: [:sleep(2500ms)] }, ["slow"])
     expect counts(run_under(1024, "--rounds 3").stdout) == "240 0 0"
+  })
+}
+
+type Seconds = Int where 1 <= it <= 4
+type FewRetries = Int where 0 <= it <= 2
+type FewRounds = Int where 1 <= it <= 9
+
+data Timing { interval: Seconds, timeout: Seconds, retries: FewRetries, retry_after: Seconds }
+
+// The turns that have started by the last moment at which the first can be under way.
+fn Timing.turns_together(self, rounds: Int?) -> Int {
+  longest = @timeout * (@retries + 1) + @retry_after * @retries
+  turns = List.filled_by(100, turn => turn * @interval).count(start => start <= longest)
+  min(turns, rounds else turns)
+}
+
+test "under the lowest limit that a plan is accepted with, every try has a place" (
+  first: Timing,
+  second: Timing,
+  rounds: FewRounds?,
+) {
+  timings = [first, second]
+  checks = timings.map(timing => """
+    "command": ["takes", "{timing.timeout}s"], "interval": "{timing.interval}s",
+    "timeout": "{timing.timeout}s", "retries": {timing.retries}, "retry_after": "{timing.retry_after}s"
+    """)
+  with_checks(checks, () => {
+    // Each try takes nearly all of its time, and fails, so each turn is as long as it can be.
+    for time in 1..=4 {
+      Exec.register(own_program, Script { code: 1, steps: [:sleep(time * 1s - 1ms)] }, ["{time}s"])
+    }
+
+    options = if rounds is some(count) { "--rounds {count}" } else { "" }
+    needed = 64 + 4 * timings.sum(timing => timing.turns_together(rounds))
+    limit = needed - each(0, 1)
+    Process.resource_limit.answer_next(:ok(limit, limit))
+    runner = start_command("run plan --data fresh {options}")
+    wait(30s)
+    runner.signal(:term)
+    expect runner.wait_for_exit(5s) == if limit < needed { 2 } else { 0 }
+    expect runner.stderr().contains("need {needed} open files") == (limit < needed)
+    expect runner.stderr().count("warn: check ") == Exec.calls.size
   })
 }
