@@ -58,9 +58,10 @@ The owner has accepted these exceptions:
 - Finding and loading a check's program counts toward its timeout. Its process begins as
   `budget launch`, a copy of the runner, so `run` needs Linux's /proc.
 - Each running check needs two processes and four open files, and the runner keeps 64 files for itself.
-  `run` refuses a plan unless the hard limit has room for one run of every check and every `notify`.
-  A try that overlaps one from another turn of its check needs a spare place beyond those. A check
-  holds no place while it waits for a retry.
+  Each check and `notify` has one place of its own. A try that overlaps one from another turn of its
+  check takes a spare place, and all checks share those. A check holds no place while it waits for a
+  retry. The limit in README.md allows for turns that are on time, so one that's launched late, or is
+  slow to die, may need a spare place beyond it.
 - At its timeout a check gets SIGKILL at once. Whatever a check started is killed when it ends.
 - A success counts only if the runner sees it by the timeout. So if the runner is suspended, checks
   that are running may count as timed out. A failure that it sees late is still a failure, and is retried.

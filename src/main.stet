@@ -86,7 +86,10 @@ fn open_file_limit() -> Int {
 
 fn run_checks(checks: Plan, options: Run) -> u8 {
   commands = checks.check_count() + checks.notifying_alerts().size
-  room = Room.new(commands, open_file_limit()) catch e { return io.report(2, "budget: {e}") }
+  overlaps = checks.overlaps(options.rounds)
+  room = Room.new(commands, overlaps, open_file_limit()) catch e {
+    return io.report(2, "budget: {e}")
+  }
 
   with Backlog = backlog.Lines.new(backlog.max_bytes) {
     backlog.write_during(() => with Log = backlog.QueuedLog {} { run_plan(checks, room, options) })

@@ -87,3 +87,22 @@ test "under the lowest limit that a plan is accepted with, every try has a place
     expect runner.stderr().count("warn: check ") == Exec.calls.size
   })
 }
+
+test "only a run is held to the limit, however many turns could overlap" {
+  (timing, needed) = each(
+    (`"interval": "1s", "timeout": "18250d"`, "6307200068"),
+    (
+      `"interval": "1us", "timeout": "13000000d", "retries": 5, "retry_after": "13000000d"`,
+      "49420800000000000068",
+    ),
+  )
+  with_checks([`"command": ["up"], ` + timing], () => {
+    Exec.register(own_program, Script {}, ["up"])
+    refused = run_under(1024, "")
+    expect refused.exit_code == 2 and refused.stderr.contains("need {needed} open files")
+    expect run_under(1024, "--rounds {Int.max_value()}").exit_code == 2
+    expect counts(run_under(72, "--rounds 2").stdout) == "2 0 0"
+    expect counts(run_command("report plan --data fresh").stdout) == "2 0 0"
+    expect run_command("alerts plan --data fresh").exit_code == 0
+  })
+}

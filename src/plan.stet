@@ -33,13 +33,28 @@ pub data Check {
   retry_after: Span = Span { duration: 1s },
 }
 
-// The longest that one turn of a check can take, with all of its tries and waits.
-fn Check.longest_time(self) -> Duration {
-  @timeout.duration * (@retries + 1) + @retry_after.duration * @retries
+// The longest that one turn of a check can take, with all of its tries and waits. That may be more
+// than a Duration holds.
+fn Check.longest_micros(self) -> i128 {
+  i128(@timeout.duration.micros()) * (@retries + 1)
+    + i128(@retry_after.duration.micros()) * @retries
 }
 
-// The longest from the start of one turn to the end of the next.
-fn Check.longest_gap(self) -> Duration { @interval.duration + @longest_time() }
+// Whether a span is longer than from the start of one turn to the end of the next.
+fn Check.fits_in(self, span: Span) -> Bool {
+  @interval.duration.micros() + @longest_micros() < span.duration.micros()
+}
+
+// How many more of a check's turns can start while one is under way.
+fn Check.overlaps(self, rounds: Int?) -> i128 {
+  // No later turn starts before the first is sure to have ended, unless the rounds have run out.
+  claim (result + 1) * @interval.duration.micros() > @longest_micros() or rounds == result + 1
+  claim result * @interval.duration.micros() <= @longest_micros()
+  claim if rounds is some(count) { result < count }
+
+  most = @longest_micros() / @interval.duration.micros()
+  if rounds is some(count) { min(most, i128(count) - 1) } else { most }
+}
 
 pub type Threshold = Rate where it > 0, "must be above 0"
 
@@ -62,7 +77,7 @@ pub data Group {
 }
   where not checks.is_empty(), "must have a check",
     // Events are filed by start time, so one could otherwise leave the span before the next is in.
-    alerts.all((_, alert) => checks.all((_, check) => alert.short.duration > check.longest_gap())),
+    alerts.all((_, alert) => checks.all((_, check) => check.fits_in(alert.short))),
     "each alert's short must be longer than each check's interval plus its longest time, with its retries and waits"
 
 // A turn's event stays in every short span of its group until the check's next turn has had time to
@@ -91,6 +106,11 @@ pub Plan is Json
 pub fn parse(text: [u8]) -> Plan { json.decode_strict<Plan>(text) }
 
 pub fn Plan.check_count(self) -> Size { @groups.values().sum(group => group.checks.size) }
+
+// How many turns can be under way together, beyond one of each check.
+pub fn Plan.overlaps(self, rounds: Int?) -> i128 {
+  @groups.values().sum(group => group.checks.values().sum(check => check.overlaps(rounds)))
+}
 
 // The alerts that have a `notify`, each as its group's name and its own.
 pub fn Plan.notifying_alerts(self) -> List<(Text, Text)> {

@@ -26,7 +26,7 @@ fn run_round(
   retries: Retries = 0,
 ) -> List<(Text, Outcome)> {
   var ledger = Ledger.new(1m, Moment.epoch())
-  var pool = Pool.new(Room.new(names.size, 1024))
+  var pool = Pool.new(Room.new(names.size, 0, 1024))
   var round = List<Launch>()
   var outcomes = List<(Text, Outcome)>()
   for position, name in names {
@@ -122,7 +122,7 @@ test "the retries of several batches run all at once" {
 
 // Each of these alerts is named after the program that it runs, with a timeout of 5 s.
 fn send_each(programs: [Text], meanwhile: fn(edit Pool)) -> List<(Text, Outcome)> {
-  var pool = Pool.new(Room.new(programs.size, 64 + 4 * programs.size))
+  var pool = Pool.new(Room.new(programs.size, 0, 64 + 4 * programs.size))
   var deliveries = List<Delivery>()
   for position, program in programs {
     deliveries.push(Delivery {

@@ -163,16 +163,23 @@ test "rounds start on time beside the retries, and each turn has its own, the la
 }
 
 test "a waiting check holds no open files, and a retry that finds no place is a failed try" {
-  with_plan([group("web", retrying(2, "11s"))], () => {
-    // There's no spare place. The second turn runs from 10 s to 12 s, over the first one's retry.
-    Process.resource_limit.answer_next(:ok(68, 68))
-    play("web", [1])
-    play("web", [0, 0], 2s)
-    expect logged(run_rounds(2)) == [
+  with_plan([group("web", retrying(2, "400ms")), group("api", "")], () => {
+    // There's no spare place. A save hangs, so the second turn runs over the first one's retry.
+    Process.resource_limit.answer_next(:ok(72, 72))
+    play("web", [1], 2500ms)
+    play("web", [0, 0], 600ms)
+    play("api", [0, 0], 2s)
+    runner = start_command("run plan --data data --rounds 2")
+    wait(1s)
+    set_disk_fault(:stalled("data"))
+    wait(10s)
+    set_disk_fault(:ok)
+    expect runner.wait_for_exit(5s) == 0
+    expect logged(runner.stderr()) == [
       "warn: check exited with 1 group=web check=c try=1",
       "warn: check couldn't start: too many files are open group=web check=c try=2",
     ]
-    expect windows() == ["web 09:00 2 0 0 0 0"]
+    expect windows() == ["web 09:00 2 0 0 0 0", "api 09:00 2 0 0 0 0"]
   })
 }
 

@@ -1,6 +1,7 @@
 // Shares out the runner's open files among its checks. Each check has a place of its own, so those
 // that hang and pile up can only use the spare ones, and never keep another from starting. Each
-// `notify` counts as one more check.
+// `notify` counts as one more check. There have to be spare places for the `overlaps`, which are
+// the further turns that the plan lets be under way at the same time.
 
 // A running check has a pipe for its errors, and three more for watching its processes.
 const files_per_run = 4
@@ -8,13 +9,15 @@ const files_per_run = 4
 // These are kept for saves, the log, and the checks that are being launched.
 const own_files = 64
 
-fn files_needed(runs: Size) -> Int { own_files + runs * files_per_run }
+fn files_needed(runs: i128) -> i128 { own_files + runs * files_per_run }
 
-pub data TooFewFiles { checks: Size, limit: Int }
+pub data TooFewFiles { checks: Size, overlaps: i128, limit: Int }
 
 pub TooFewFiles is Shown {
   fn text(self) -> LogLine {
-    "{@checks} checks need {files_needed(@checks)} open files, but the limit is {@limit} (ulimit -Hn)"
+    files = files_needed(@checks + @overlaps)
+    reason: LogLine = if @overlaps > 0 { " as their turns can overlap" } else { "" }
+    "{@checks} checks need {files} open files{reason}, but the limit is {@limit} (ulimit -Hn)"
   }
 }
 
@@ -25,16 +28,17 @@ pub type Room { pub readonly runs: List<Size>, pub readonly spare: Int, limit: P
   // The places fit the limit on open files, and none is ever lost.
   claim 0 <= @limit - 64 - 4 * (@runs.sum(count => max(count, 1)) + @spare) < 4
 
-pub fn Room.new(checks: Size, limit: Int) -> Room {
-  claim fails == (limit < 64 + 4 * checks)
+pub fn Room.new(checks: Size, overlaps: i128, limit: Int) -> Room {
+  require overlaps >= 0
+  claim fails == (limit < 64 + 4 * (checks + overlaps))
   claim if succeeds {
-    result.runs == List.filled(checks, 0) and result.limit == limit
+    result.runs == List.filled(checks, 0) and result.spare >= overlaps and result.limit == limit
   }
 
-  if limit < files_needed(checks) { fail TooFewFiles { checks, limit } }
+  if limit < files_needed(checks + overlaps) { fail TooFewFiles { checks, overlaps, limit } }
   Room {
     runs: List.filled(checks, 0),
-    spare: (limit - files_needed(checks)) / files_per_run,
+    spare: (limit - own_files) / files_per_run - checks,
     limit: proof_only(limit),
   }
 }

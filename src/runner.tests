@@ -85,12 +85,18 @@ test "a check is started again while its last run still hangs" {
 }
 
 test "checks that hang can't use up the open files that another needs" {
-  with_checks([("hung", "10s", "45s"), ("silent", "10s", "5s")], () => {
+  with_checks([("hung", "10s", "19s"), ("silent", "10s", "5s")], () => {
     // This leaves one spare place, so two of the hung check's runs fit at a time.
     Process.resource_limit.answer_next(:ok(76, 76))
-    result = run_command("run plan --data data --rounds 6")
-    expect result.exit_code == 0 and windows() == ["09:00 6 3 3 0 0"]
-    expect result.stderr.count(`too many files are open group="site" check="hung"`) == 3
+    runner = start_command("run plan --data data --rounds 6")
+
+    // The second round is 5 s late, so it and the third still hang when the fourth starts.
+    wait(9s)
+    set_disk_fault(:stalled("data"))
+    wait(6s)
+    set_disk_fault(:ok)
+    expect runner.wait_for_exit(1m) == 0 and windows() == ["09:00 6 1 5 0 0"]
+    expect runner.stderr().count(`too many files are open group="site" check="hung"`) == 1
   })
 }
 

@@ -3,13 +3,15 @@
 import json
 import os
 import resource
+import shutil
 import signal
 import subprocess
+import time
 
 
-# Starts 300 checks that all run the same shell line.
-def start(limit, rounds, line):
-    checks = {f"c{n}": {"command": ["sh", "-c", line], "interval": "1s", "timeout": "60s"} for n in range(300)}
+# Starts checks that all run the same shell line.
+def start(limit, rounds, line, count=300):
+    checks = {f"c{n}": {"command": ["sh", "-c", line], "interval": "1s", "timeout": "60s"} for n in range(count)}
     with open("plan.json", "w") as plan:
         json.dump({"groups": {"site": {"objective": 50, "checks": checks}}}, plan)
     return subprocess.Popen(
@@ -31,13 +33,20 @@ assert runner.returncode == 2 and not os.path.exists("data1024")
 # The limit that it names is enough. These checks pass only if all are running at the same time.
 expect_events(start(1264, 1, "echo >> arrived; until [ $(wc -l < arrived) = 300 ]; do sleep 1; done"), 300, 0)
 
-# Checks that hang take the five spare places and no more, which leaves files for each round's save.
-runner = start(1264 + 4 * 5, 3, "sleep 100")
-for _ in range(2 * 300 - 5):
-    line = runner.stderr.readline()
-    assert "couldn't start: too many files are open" in line, line
+# So is one whose turns overlap and don't fit, and one that just fits spends none.
+runner = start(1024, 3, "sleep 2.5", 200)
+assert runner.communicate() == (
+    "", "budget: 200 checks need 2464 open files as their turns can overlap, but the limit is 1024 (ulimit -Hn)\n")
+assert runner.returncode == 2 and not os.path.exists("data1024")
+expect_events(start(1024, 3, "sleep 2.5", 80), 240, 0)
+
+# Checks that hang take every place, which leaves files for each round's save.
+shutil.rmtree("data1264")
+runner = start(1264, 3, "echo >> hung; sleep 100", 100)
+while runner.poll() is None and not (os.path.exists("hung") and os.path.getsize("hung") == 300):
+    time.sleep(0.1)
 runner.send_signal(signal.SIGINT)
 line = runner.stderr.readline()
-assert line.endswith("Ctrl-C abandons them running=305\n"), line
+assert line.endswith("Ctrl-C abandons them running=300\n"), line
 runner.send_signal(signal.SIGINT)
-expect_events(runner, 0, 900)
+expect_events(runner, 0, 300)

@@ -23,8 +23,8 @@ with open("plan.json", "w") as plan:
     json.dump({"groups": {name: {"objective": 50, "checks": checks} for name, checks in groups.items()}}, plan)
 
 
-def command(verb, data):
-    return [os.environ["PROGRAM"], verb, "plan.json", "--data", data]
+def command(verb, data, plan="plan.json"):
+    return [os.environ["PROGRAM"], verb, plan, "--data", data]
 
 
 # Each group's good, bad and running checks.
@@ -90,8 +90,10 @@ assert runner.poll() is None, "the log never stalled"
 runner.send_signal(signal.SIGTERM)
 expect_exit(runner)
 
-# One signal is enough if it comes mid-run too.
-runner = subprocess.Popen(command("run", "signaled"), stdout=subprocess.DEVNULL, stderr=subprocess.PIPE)
+# One signal is enough if it comes mid-run too. An endless run of 1s rounds would need too many files.
+with open("plan.json") as plan, open("endless.json", "w") as endless:
+    endless.write(plan.read().replace('"interval": "1s"', '"interval": "2m"'))
+runner = subprocess.Popen(command("run", "signaled", "endless.json"), stdout=subprocess.DEVNULL, stderr=subprocess.PIPE)
 wait_for_report(runner, "signaled", lambda groups: groups and groups[0][1] >= 300)
 runner.send_signal(signal.SIGTERM)
 assert exit_code(runner) == 0
