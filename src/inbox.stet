@@ -22,16 +22,9 @@ fn Unread.is_empty(self) -> Bool { @signals.is_empty() }
 
 fn Unread.remove_first(edit self) -> SignalKind? { @signals.pop_front() }
 
-// Runs `work`, and meanwhile keeps the signals that ask it to stop, for `next`.
-pub fn listen_during<E>(work: fn(SignalQueue) -> u8 fails E) -> u8 fails E {
-  sockets.receive_signals([:int, :term, :hup], signals => {
-    tasks.cancel_when(
-      () => work(signals),
-      () => {
-        while signals.next() is some(signal) { Inbox.add(signal) }
-      },
-    )
-  })
+// Keeps each signal for `next`, until the task is canceled.
+pub fn listen(signals: SignalQueue) {
+  while signals.next() is some(signal) { Inbox.add(signal) }
 }
 
 // Returns the oldest signal, or none if there's none after `wait`.

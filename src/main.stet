@@ -3,6 +3,8 @@
 // budget alerts PLAN --data FOLDER
 import cli
 import io
+import sockets { SignalQueue }
+import tasks
 import unix { Process }
 import ./alert { State }
 import ./backlog { Backlog }
@@ -99,24 +101,40 @@ fn run_checks(checks: Plan, options: Run) -> u8 {
 fn run_plan(checks: Plan, room: Room, options: Run) -> u8 {
   var saved = Store.open(options.data.path(), checks.window.duration)
   saved.load_from(checks.horizon_with_alerts(Clock.now()))
-  inbox.listen_during(signals => {
-    ending = runner.run(checks, edit saved, room, options.rounds, signals)
-    var was_signaled = ending.was_signaled
+  sockets.receive_signals(
+    [:int, :term, :hup],
+    signals => tasks.cancel_when(
+      () => run_and_print(checks, edit saved, room, options, signals),
+      () => inbox.listen(signals),
+    ),
+  )
+}
+
+fn run_and_print(
+  checks: Plan,
+  edit saved: Store,
+  room: Room,
+  options: Run,
+  signals: SignalQueue,
+) -> u8 {
+  proved require saved.ledger.length == checks.window.duration
+
+  ending = runner.run(checks, edit saved, room, options.rounds, signals)
+  var was_signaled = ending.was_signaled
+  backlog.drain(signals, edit was_signaled)
+  if not ending.is_saved { return 1 }
+
+  backlog.wait_for_reader(
+    signals,
+    edit was_signaled,
+    () => print_budgets(checks, edit saved),
+  ) catch e {
+    Log.line("budget: {e}")
     backlog.drain(signals, edit was_signaled)
-    if not ending.is_saved { return 1 }
+    return 1
+  }
 
-    backlog.wait_for_reader(
-      signals,
-      edit was_signaled,
-      () => print_budgets(checks, edit saved),
-    ) catch e {
-      Log.line("budget: {e}")
-      backlog.drain(signals, edit was_signaled)
-      return 1
-    }
-
-    0
-  })
+  0
 }
 
 fn print_budgets(checks: Plan, edit saved: Store) {

@@ -149,6 +149,8 @@ fn Runner.launch_round(
   claim if not @was_signaled { Store.withdraw never called }
 
   while not round.is_empty() and not @is_signaled(signals) {
+    invariant if old @was_signaled { @was_signaled and Pool.start never called }
+
     rest = round.split_off(min(round.size, pool.batch_size))
     for launch in round {
       @open_windows.add(store.ledger.window_of(launch.attempt.started))
@@ -201,7 +203,7 @@ fn Runner.start_retries(edit self, signals: SignalQueue) {
 // Whether there has been a signal. One may have come during a save or a launch, so ask before each
 // batch.
 fn Runner.is_signaled(edit self, signals: SignalQueue) -> Bool {
-  claim result == @was_signaled
+  claim result == @was_signaled and (result or not old @was_signaled)
   claim result == (old @was_signaled or inbox.next returned some(_))
   claim inbox.next called
 
@@ -309,6 +311,9 @@ fn Runner.send_notices(edit self, store: Store, signals: SignalQueue) {
   claim if store.is_saved() and not @is_abandoning { not @pager.has_due() }
 
   while store.is_saved() and @pager.has_due() {
+    invariant if old @is_abandoning { @is_abandoning }
+    invariant if Pager.send_due called { store.is_saved() and not old @is_abandoning }
+
     @handle_signals(signals)
     if @is_abandoning { return }
     @pager.send_due(edit @pool)
@@ -373,6 +378,8 @@ fn Runner.wait(edit self, ledger: Ledger, signals: SignalQueue) -> unix.SignalKi
 }
 
 fn Runner.handle_signals(edit self, signals: SignalQueue) {
+  claim @was_signaled == (old @was_signaled or inbox.next returned some(_))
+
   while inbox.next(signals, 0s) is some(signal) { @handle(signal) }
 }
 

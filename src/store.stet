@@ -96,6 +96,29 @@ fn write_window(folder: Path, window: Moment, saved: SavedWindow) {
   cores.without_blocking(() => io.save(window_path(folder, window), json.encode(saved) + "\n"))
 }
 
+// Reads a window that a runner may be changing, and says whether its running checks are a dead
+// one's.
+fn read_beside_runner(folder: Path, window: Moment, length: WindowLength) -> (SavedWindow, Bool) {
+  claim if succeeds {
+    last read_window returned saved and identical(saved, result.0)
+  }
+
+  // That goes by the runner that saved them, and not by whichever has the folder now.
+  claim if succeeds and has_running(result.0.groups) {
+    last presence.is_alive(folder, result.0.runner) returned is_alive and result.1 == not is_alive
+  }
+
+  var saved = read_window(folder, window, length)
+  while has_running(saved.groups) and not presence.is_alive(folder, saved.runner) {
+    // That runner may have ended its checks since the file was read, or another may have saved it.
+    latest = read_window(folder, window, length)
+    if latest.runner == saved.runner { return (latest, true) }
+    saved = latest
+  }
+
+  (saved, false)
+}
+
 // Reads a window's file into the ledger, and returns the tallies as they were saved. The checks
 // that a dead runner left running are abandoned. A runner's own are all in memory, so if
 // `is_runner`, any in the file are a dead one's.
@@ -109,13 +132,13 @@ fn load_window(
     path == folder and start == window and length == old ledger.length
   }
 
-  // Checks are left as running exactly if the runner that saved them was found to be alive.
   claim if succeeds {
-    last read_window returned saved
-      and identical(saved.groups, result)
-      and every group, tally in result {
-        is_loaded_as(tally, ledger.tally(group, window), is_runner or not was_alive(folder, saved))
-      }
+    last read_window returned saved and identical(saved.groups, result)
+  }
+
+  claim if succeeds {
+    is_dead = is_runner or last read_beside_runner returned (_, true)
+    every group, saved in result { is_loaded_as(saved, ledger.tally(group, window), is_dead) }
   }
 
   claim ledger.length == old ledger.length and ledger.loaded_from == old ledger.loaded_from
@@ -123,25 +146,23 @@ fn load_window(
     other == window or ledger.tally(group, other) == (old ledger).tally(group, other)
   }
 
-  var saved = read_window(folder, window, ledger.length), is_dead = is_runner
-  while not is_dead and has_running(saved.groups) and not presence.is_alive(folder, saved.runner) {
-    // That runner may have ended its checks since the file was read, or another may have saved it.
-    latest = read_window(folder, window, ledger.length)
-    is_dead = latest.runner == saved.runner
-    saved = latest
+  (saved, is_dead) = if is_runner {
+    (read_window(folder, window, ledger.length), true)
+  } else {
+    read_beside_runner(folder, window, ledger.length)
   }
 
   for group, found in saved.groups {
+    invariant every name, was in saved.groups {
+      _rest.has(name) or is_loaded_as(was, ledger.tally(name, window), is_dead)
+    }
+
     var tally = copy found
     if is_dead { tally.abandon_running() }
     ledger.set(group, window, tally)
   }
 
   saved.groups
-}
-
-spec fn was_alive(folder: Path, saved: SavedWindow) -> Bool {
-  last presence.is_alive(folder, saved.runner) returned true
 }
 
 spec fn is_loaded_as(saved: Tally, loaded: Tally, is_dead: Bool) -> Bool {
