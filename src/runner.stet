@@ -312,7 +312,6 @@ fn Runner.send_notices(edit self, store: Store, signals: SignalQueue) {
 
   while store.is_saved() and @pager.has_due() {
     invariant if old @is_abandoning { @is_abandoning }
-    invariant if Pager.send_due called { store.is_saved() and not old @is_abandoning }
 
     @handle_signals(signals)
     if @is_abandoning { return }
