@@ -148,6 +148,13 @@ fn Runner.launch_round(
   claim before Pool.start(_, _) { last Runner.is_signaled returned false }
   claim if not @was_signaled { Store.withdraw never called }
 
+  // Each check is started just as it was counted.
+  claim before Pool.start(_, batch) {
+    every launch in batch {
+      any counted in old round { identical(launch, counted) }
+    }
+  }
+
   while not round.is_empty() and not @is_signaled(signals) {
     invariant if old @was_signaled { @was_signaled and Pool.start never called }
 
