@@ -1,11 +1,11 @@
 # Notes
 
 ## Open questions about the spec
-- **Should a try that times out be tried again?** Here it isn't: it ends its check as one bad event,
-  whatever retries are left. The ticket on retries has any try that "goes wrong" run again, and a later
-  success make the check good. But SPEC.md and rule 3 say that a check that times out is a bad event,
-  and the ticket doesn't lift that. So a blip that makes a command hang still spends budget, unless the
-  command gives up by itself before `timeout`. To forgive timeouts too, change SPEC.md and rule 3.
+- **Should a restart be able to send an all-clear for a check that's still failing?** Here it can. If the
+  runner was down for longer than `short`, that span starts empty. When a quick check's second round ends
+  before the failing check's first turn does, the alert is ok by rule 10. So it sends one resolved notice,
+  and fires again when that turn ends. The limit on `short` can't prevent this. To stop it, a group could
+  go unjudged until its first round of a run has ended, which would delay that run's first page as long.
 
 ## Rules that must always hold
 1. Every check that starts gives exactly one event, good or bad, however many tries it takes.
@@ -51,6 +51,7 @@ The owner has accepted these exceptions:
 - Commands are launched in batches of up to 16. A signal lets a batch that's being launched start, and
   stops the later ones, though only a further Ctrl-C stops those of `notify`. The rest of a round gives no
   event, and a group is judged for that round only if one of its checks started.
+- Two Ctrl-Cs count as one if both come while the runner is suspended, or is working out its figures.
 - A round is saved before it starts. So after a crash, a check that was about to start, was waiting for
   a retry or had only just ended, counts as abandoned too. A kill early in a round makes all of it bad.
 - Trouble on the runner's own machine spends budget, so a try that can't be started has failed. If the
