@@ -1,5 +1,6 @@
 // These tests signal the real main while it launches many commands, on a simulated machine whose
-// clock starts just after 09:00. A batch takes about 2 ms there.
+// clock starts just after 09:00. A batch takes about 2 ms there. They're too slow to rerun with
+// damaged plans, which the smaller tests of the runner do.
 import exec { Script }
 import sim
 import tasks
@@ -36,6 +37,7 @@ fn windows() -> List<List<Int>> {
 }
 
 test "a signal as a large round begins stops the rest of it, which gives no event" {
+  run_as_written()
   with_groups([large_group()], () => {
     runner = start_command("run plan --data data")
     wait_for_starts(1)
@@ -47,6 +49,7 @@ test "a signal as a large round begins stops the rest of it, which gives no even
 }
 
 test "a second Ctrl-C as a large round begins abandons the checks that have started" {
+  run_as_written()
   with_groups([large_group()], () => {
     runner = start_command("run plan --data data")
     wait_for_starts(1)
@@ -89,6 +92,7 @@ fn expect_an_event_for_each_start() {
 }
 
 test "whatever is being launched, a signal starts no further batch of checks, and each that started is one event" {
+  run_as_written()
   with_outage(() => {
     runner = start_command("run plan --data data")
     wait_for_starts(each(0..=outage_starts / 10) * 10 + 1)
@@ -103,6 +107,7 @@ test "whatever is being launched, a signal starts no further batch of checks, an
 }
 
 test "whatever is being launched, a second Ctrl-C starts no further batch at all, and is prompt" {
+  run_as_written()
   with_outage(() => {
     runner = start_command("run plan --data data")
     wait_for_starts(each(0..=outage_starts / 10) * 10 + 1)
@@ -116,6 +121,7 @@ test "whatever is being launched, a second Ctrl-C starts no further batch at all
 }
 
 test "signals that come while the data folder hangs all count, and stop the round that's being saved" {
+  run_as_written()
   with_groups([large_group().replace(`"1h"`, `"5s"`)], () => {
     sim.set_max_delay(0ms)  // Otherwise the fakes take seconds to report 200 exits.
     runner = start_command("run plan --data data --rounds 2")
