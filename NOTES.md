@@ -1,43 +1,32 @@
 # Notes
 
-## Open questions about the spec
-- **Should a restart be able to send an all-clear for a check that's still failing?** Here it can. If the
-  runner was down for longer than `short`, that span starts empty. When a quick check's second round ends
-  before the failing check's first turn does, the alert is ok by rule 10. So it sends one resolved notice,
-  and fires again when that turn ends. The limit on `short` can't prevent this. To stop it, a group could
-  go unjudged until its first round of a run has ended, which would delay that run's first page as long.
-
 ## Rules that must always hold
-1. Every check that starts gives exactly one event, good or bad, however many tries it takes.
-2. Stopping the runner mid-round, even by a kill or a power cut, loses no check and counts none twice.
-3. A check that times out is killed, and is one bad event in the window where it started.
-4. The order in which checks end makes no difference to the windows.
-5. A group's remaining budget is its allowance minus its bad events in the period, and is never
-   more than the allowance.
-6. A group that has missed its objective is never shown as within its budget.
-7. A check that hangs, even while its program is being loaded, doesn't keep any other from starting or
-   from being timed.
-8. A log that nobody reads doesn't keep any check from starting, being timed or being saved.
-9. A data folder that hangs doesn't keep any running check from being timed.
-10. An alert is firing exactly when both of its burn rates are above its threshold.
-11. An alert's notices alternate, firing and then resolved. None is lost, even by a kill or a power
-    cut, and a delivered one is repeated only if the runner couldn't record its delivery.
-12. However `notify` fails or hangs, it gives no event, and keeps no check or other alert's notice
-    from starting or being timed.
-13. For each of its turns, a check's command runs at most `retries` + 1 times, and never again once it
-    has succeeded.
-14. A check with no retries runs once in each turn, and that run's exit is its event.
-15. Starting a runner never hides a bad event of its plan's periods from `report` or `alerts`.
-16. No `report` or `alerts`, however slow, keeps a check from starting.
-17. When SIGTERM, SIGHUP or Ctrl-C stops the runner, each check that started gives exactly one event, and
-    no other gives any.
+1. Every check that starts gives exactly one event, good or bad, however many tries it takes and however
+   the runner stops, even by a kill or a power cut. When SIGTERM, SIGHUP or Ctrl-C stops the runner, a
+   check that didn't start gives none.
+2. A check that times out is killed, and is one bad event in the window where it started.
+3. The order in which checks end makes no difference to the windows.
+4. For each of its turns, a check's command runs at most `retries` + 1 times, and never again once it
+   has succeeded.
+5. A group's remaining budget is its allowance minus its bad events in the period, and is never more
+   than the allowance. A group that has missed its objective is never shown as within its budget.
+6. Starting a runner never hides a bad event of its plan's periods from `report` or `alerts`.
+7. No check is kept from starting or from being timed by another that hangs, even while its program is
+   being loaded, by a `notify`, by a log that nobody reads, or by a `report` or `alerts`, however slow.
+   An unread log holds up no save either, and a data folder that hangs keeps no running check from
+   being timed.
+8. An alert is firing exactly when both of its burn rates are above its threshold.
+9. An alert's notices alternate, firing and then resolved. None is lost, even by a kill or a power
+   cut, and a delivered one is repeated only if the runner couldn't record its delivery.
+10. However `notify` fails or hangs, it gives no event, and keeps no other alert's notice from starting
+    or being timed.
 
 The owner has accepted these exceptions:
-- To rule 6: a period is whole windows, so good events from just before it can hide a miss. Setting the
+- To rule 5: a period is whole windows, so good events from just before it can hide a miss. Setting the
   clock back hides the events that are then in the future.
-- To rule 7, and so to rule 12: commands share the processors and the limit on processes, which isn't
-  checked in advance. And if hung checks have taken every spare place, a check whose own last run is
-  still going can't be started again, which is a bad event.
+- To rules 7 and 10: commands share the processors and the limit on processes, which isn't checked in
+  advance. And if hung checks have taken every spare place, a check whose own last run is still going
+  can't be started again, which is a bad event.
 
 ## Other rules
 - Every check runs when the runner starts, and then at each multiple of its interval. Missed turns
