@@ -14,6 +14,7 @@ pub fn with_plan(plan: Plan, scene: fn()) {
   scenarios.run(main.main, autostart: false, files: [("plan", plan.to_json())], () => {
     Exec.only_scripts = true
     install("up", Script {})
+    install("hung", Script { steps: [:sleep(24h)], ignores_signals: true })
     scene()
   })
 }
