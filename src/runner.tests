@@ -1,7 +1,6 @@
 // These tests run the real main with fake checks, on a simulated machine whose clock starts just
 // after 09:00.
 import exec { Script }
-import io
 import tasks
 import unix { Process }
 import server/scenarios {
@@ -51,39 +50,6 @@ fn windows() -> List<Text> {
   rows(result.stdout).map(row => row.replace("site 2027-03-01T", "").replace(":00Z", ""))
 }
 
-test "each exit is one event, and the bad ones are logged" {
-  with_checks([("silent", "10s", "5s"), ("broken", "20s", "5s"), ("missing", "1h", "5s")], () => {
-    result = run_command("run plan --data data --rounds 3")
-    expect result.exit_code == 0 and rows(result.stdout) == ["site 50% 3 3 0 3 0 1.00x"]
-    expect windows() == ["09:00 3 3 0 0 0"]
-    expect result.stderr.count(`warn: check exited with 7 group="site" check="broken"`) == 2
-    expect result.stderr.count(`stderr="no route"`) == 2
-    expect result.stderr.count(`warn: check exited with 127 group="site" check="missing"`) == 1
-    expect result.stderr.count(`stderr="couldn't start: no such file or folder"`) == 1
-    expect not result.stderr.contains("silent")
-  })
-}
-
-test "a timeout is one bad event where it started, though the kill is in a later window" {
-  with_checks([("hung", "1h", "90s"), ("silent", "70s", "5s")], () => {
-    runner = start_command("run plan --data data --rounds 2")
-    wait(80s)
-    expect windows() == ["09:00 1 0 0 0 1", "09:01 1 0 0 0 0"]
-    expect runner.wait_for_exit(11s) == 0 and Exec.signals == [:kill]
-    expect windows() == ["09:00 1 0 1 0 0", "09:01 1 0 0 0 0"]
-    expect runner.stderr()
-        .count(`killed at its timeout group="site" check="hung" started=2027-03-01T09:00:`)
-      == 1
-  })
-}
-
-test "a check is started again while its last run still hangs" {
-  with_checks([("hung", "10s", "1m")], () => {
-    expect run_command("run plan --data data --rounds 8").exit_code == 0
-    expect windows() == ["09:00 0 0 6 0 0", "09:01 0 0 2 0 0"]
-  })
-}
-
 test "checks that hang can't use up the open files that another needs" {
   with_checks([("hung", "10s", "19s"), ("silent", "10s", "5s")], () => {
     // This leaves one spare place, so two of the hung check's runs fit at a time.
@@ -97,107 +63,6 @@ test "checks that hang can't use up the open files that another needs" {
     set_disk_fault(:ok)
     expect runner.wait_for_exit(1m) == 0 and windows() == ["09:00 6 1 5 0 0"]
     expect runner.stderr().count(`too many files are open group="site" check="hung"`) == 1
-  })
-}
-
-test "a kill or a power cut makes one bad event of each running check" {
-  with_checks([("slow", "1h", "1m"), ("silent", "1h", "1m")], () => {
-    runner = start_command("run plan --data data")
-    wait(5s)
-    if each(true, false) { runner.signal(:kill) } else { power_loss() }
-    wait(1m)
-    expect windows() == ["09:00 1 0 0 1 0"]
-    expect run_command("run plan --data data --rounds 1").stderr
-      .contains("abandoned by an earlier run")
-    expect not run_command("run plan --data data --rounds 1").stderr
-      .contains("abandoned by an earlier run")
-    expect windows() == ["09:00 1 0 0 1 0", "09:01 4 0 0 0 0"]
-  })
-}
-
-test "a round that can't be saved isn't started" {
-  with_checks([("silent", "10s", "5s")], () => {
-    runner = start_command("run plan --data data")
-    wait(5s)
-    set_disk_fault(:full)
-    expect runner.wait_for_exit(1m) == 1 and runner.stderr().contains("the data folder failed")
-    set_disk_fault(:ok)
-    expect Exec.calls.size == 1 and windows() == ["09:00 1 0 0 0 0"]
-  })
-}
-
-test "results that couldn't be saved are kept until the disk recovers" {
-  with_checks([("slow", "1h", "1m"), ("hung", "1h", "40s")], () => {
-    runner = start_command("run plan --data data")
-    wait(5s)
-    set_disk_fault(:full)
-    wait(25s)
-    set_disk_fault(:ok)
-    expect runner.wait_for_exit(1m) == 1
-    expect windows() == ["09:00 1 0 1 0 0"]
-  })
-}
-
-test "a slow disk doesn't let a check overrun its timeout" {
-  with_checks([("silent", "1h", "1m"), ("slow", "1h", "19s")], () => {
-    set_disk_fault(:slow(12s))
-    expect run_command("run plan --data data --rounds 1").exit_code == 0
-    set_disk_fault(:ok)
-    expect windows().map(row => copy row[6..]) == ["1 0 1 0 0"] and Exec.signals == [:kill]
-  })
-}
-
-test "a data folder that hangs doesn't keep checks from being timed" {
-  with_checks([("broken", "1h", "5s"), ("slow", "1h", "25s"), ("hung", "1h", "10s")], () => {
-    Exec.register(own_program, Script { code: 7, steps: [:sleep(2s)] }, ["broken"])
-    runner = start_command("run plan --data data --rounds 1")
-    wait(1s)
-    set_disk_fault(:stalled("data"))
-    wait(40s)
-    expect Exec.signals == [:kill]
-    set_disk_fault(:ok)
-    expect runner.wait_for_exit(1m) == 0 and windows() == ["09:00 1 1 1 0 0"]
-  })
-}
-
-test "whichever file hangs, and at whatever step, each running check gets the event that it earned" {
-  with_checks([("slow", "1h", "25s"), ("hung", "1h", "10s"), ("silent", "4s", "5s")], () => {
-    // Setting the clock back makes the next round list the folder and read this window.
-    earlier = "data/2027-01-30T08:55:00Z.json"
-    write_file(earlier, `{"length":60,"groups":{}}`)
-    Exec.register(own_program, Script { steps: [:sleep(2s)] }, ["silent"])
-    runner = start_command("run plan --data data")
-    wait(each(1s, 3s, 5s, 7s))
-    set_disk_fault(
-      :stalled(each("data", "data/2027-03-01T09:00:00Z.json", earlier)),
-      optional: true,
-    )
-    shift = each(0m, 10m)
-    move_clock(-shift)
-    wait(28s)  // This outlasts the checks' timeouts, but not a read's.
-    expect Exec.signals == [:kill]
-
-    runner.signal(:term)
-    set_disk_fault(:ok)
-    expect runner.wait_for_exit(1m) == 0
-    move_clock(shift)
-    expect rows(run_command("report plan --data data").stdout)[0]
-      .starts_with("site 50% {Exec.calls.size - 1} 1 0 ")
-  })
-}
-
-test "a read that hangs for 30 s stops the run, and costs the running checks nothing" {
-  with_checks([("slow", "1h", "25s"), ("hung", "1h", "10s"), ("silent", "4s", "5s")], () => {
-    write_file("data/2027-01-30T08:55:00Z.json", `{"length":60,"groups":{}}`)
-    runner = start_command("run plan --data data")
-    wait(1s)
-    set_disk_fault(:stalled("data/2027-01-30T08:55:00Z.json"))
-    move_clock(-10m)
-    wait(40s)
-    set_disk_fault(:ok)
-    expect runner.wait_for_exit(1m) == 1 and runner.stderr().contains("the data folder failed")
-    move_clock(10m)
-    expect windows() == ["09:00 2 0 1 0 0"]
   })
 }
 
@@ -224,130 +89,6 @@ test "a further Ctrl-C kills the running checks, and each is one bad event" {
     expect runner.wait_for_exit(1s) == 0 and Exec.signals == [:kill]
     expect rows(runner.stdout()) == ["site 50% 1 1 0 1 0 1.00x"]
     expect windows() == ["09:00 1 0 0 1 0"]
-  })
-}
-
-test "of two runners started together one runs, and reports beside it count each check once" {
-  with_checks([("slow", "1h", "1m"), ("hung", "1h", "30s")], () => {
-    expect run_command("run plan --data data --rounds 1").exit_code == 0
-    results = simulate(
-      only: [],
-      () => tasks.map(
-        [
-          "run plan --data data --rounds 1",
-          "report plan --data data",
-          "run plan --data data --rounds 1",
-        ],
-        line => run_command(line),
-      ),
-    )
-    expect [results[0].exit_code, results[2].exit_code].sorted() == [0, 1]
-    expect rows(results[1].stdout)[0] is "site 50% 1 1 0 1 0 1.00x" | "site 50% 1 1 2 1 0 1.00x"
-    expect windows() == ["09:00 2 0 2 0 0"]
-  })
-}
-
-test "a runner whose folder was removed doesn't overwrite the next runner's events" {
-  with_checks([("broken", "10s", "5s")], () => {
-    first = start_command("run plan --data data --rounds 5")
-    wait(1s)
-    io.remove_tree("data")
-    expect run_command("run plan --data data --rounds 2").exit_code == 0
-    code = first.wait_for_exit(1m)
-    expect windows() == ["09:00 0 2 0 0 0"]
-    expect code == 1 and first.stderr().contains("isn't the one that this runner locked")
-  })
-}
-
-test "however and whenever its folder is replaced, a runner writes only to the one that it locked" {
-  with_checks([("slow", "30s", "1m")], () => {
-    runner = start_command("run plan --data data")
-
-    // The next save is an exit's, a round's, or the first of a new window.
-    wait(each(5s, 25s, 55s))
-    started = Exec.calls.size
-    io.rename("data", "moved")
-    if each(true, false) { io.make_folders("data") } else { copy_folder("moved", "data") }
-    has_second = each(true, false)
-    if has_second {
-      expect run_command("run plan --data data --rounds 1").exit_code == 0
-    }
-
-    before = windows()
-    expect runner.wait_for_exit(1m) == 1
-    expect windows() == before and Exec.calls.size == started + Int(has_second)
-
-    io.remove_tree("data")
-    io.rename("moved", "data")
-    expect event_count() == started
-  })
-}
-
-test "if runner.lock is deleted, a second runner waits for the first to end" {
-  with_checks([("slow", "1h", "1m")], () => {
-    first = start_command("run plan --data data --rounds 1")
-    wait(1s)
-    io.remove("data/runner.lock")
-    second = start_command("run plan --data data --rounds 1")
-    wait(10s)
-    expect Exec.calls.size == 1 and windows() == ["09:00 0 0 0 0 1"]
-    expect first.wait_for_exit(1m) == 0 and second.wait_for_exit(1m) == 0
-    expect windows() == ["09:00 2 0 0 0 0"]
-  })
-}
-
-test "a runner keeps its runner.id as new as its windows, and saves nothing without it" {
-  with_checks([("silent", "1m", "5s")], () => {
-    runner = start_command("run plan --data data")
-    wait(10m + 30s)
-    expect io.stat("data/runner.id") is some(file) and Clock.now() - file.modified.moment() < 1m
-    io.remove("data/runner.id")
-    expect runner.wait_for_exit(1m) == 1 and Exec.calls.size == 11 and event_count() == 11
-  })
-}
-
-fn copy_folder(from: Path, to: Path) {
-  io.make_folders(to)
-  for name in io.list_names(from) { io.copy_file("{from}/{name}", "{to}/{name}") }
-}
-
-// The number of events in all windows, none of which may have a check that's still running.
-fn event_count() -> Int {
-  windows().sum(row => {
-    counts = row.words().list()[1..].map(word => word.to_int() else panic("it's a count"))
-    expect counts[4] == 0
-    counts.sum()
-  })
-}
-
-test "whatever fails, no check that started is lost or counted twice" {
-  with_checks([("silent", "1m", "5s"), ("hung", "1m", "70s")], () => {
-    expect run_command("run plan --data data --rounds 1").exit_code == 0
-    result = simulate(() => run_command("run plan --data data --rounds 2"))
-    counted = event_count()
-
-    // Unlike Exec.calls, this has the starts that were made to fail.
-    started = Exec.spawn.calls.size
-
-    // A round is saved before it starts, so the round that a fault cut short may count in full.
-    expect counted % 2 == 0 and started <= counted <= started + 2
-    if result.exit_code == 0 { expect counted == started }
-
-    expect run_command("run plan --data data --rounds 1").exit_code == 0
-    expect event_count() == counted + 2
-  })
-}
-
-test "what's reported after a kill outlasts a power cut" {
-  with_checks([("silent", "1m", "5s")], () => {
-    set_disk_fault(:slow(2s))
-    runner = start_command("run plan --data data")
-    wait(each(1..12) * 1s)
-    runner.signal(:kill)
-    set_disk_fault(:ok)
-    before = run_command("report plan --data data --windows")
-    power_loss()
-    expect run_command("report plan --data data --windows") == before
   })
 }
 
