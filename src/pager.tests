@@ -6,7 +6,6 @@ import server/scenarios {
 }
 import io
 import random
-import unix { Process }
 import ./launcher { own_program }
 import ./main
 
@@ -213,24 +212,6 @@ test "an undelivered notice isn't sent once its alert has gone, and needs no not
     _ = run_rounds(1)
     expect rows("alerts") == ["web page ok firing 1.50x 0.67x 0.67x"] and told().size == 1
   })
-}
-
-test "each notify counts as a check toward the open files, and one that hangs holds up nothing" {
-  alerts = [paging("a", "hung"), page, paging("b", "tell")].join(",")
-  with_plan(
-    [group("web", ["down", "down"], alerts).replace(`"timeout": "1m"`, `"timeout": "5s"`)],
-    () => {
-      Process.resource_limit.answer_next(:ok(79, 79))
-      refused = run_command("run plan --data data --rounds 4")
-      expect refused.exit_code == 2 and refused.stderr.contains("need 80 open files")
-
-      // This leaves no spare place.
-      Process.resource_limit.answer_next(:ok(80, 80))
-      expect not run_rounds(4).contains("couldn't start")
-      expect told().map(line => copy line[..5]) == ["web a", "web b", "web a"]
-      expect rows("report") == ["web 50% 0 8 0 4 -4 2.00x"]
-    },
-  )
 }
 
 test "an ordinary stop judges the last round, and waits for its notify" {

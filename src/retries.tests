@@ -1,7 +1,6 @@
 // These tests run the real main with fake checks that have retries, on a simulated machine whose
 // clock starts just after 09:00.
 import exec { Script }
-import unix { Process }
 import server/scenarios { power_loss, run_command, set_disk_fault, start_command, wait, write_file }
 import ./launcher { own_program }
 import ./main
@@ -159,27 +158,6 @@ test "rounds start on time beside the retries, and each turn has its own, the la
     expect runs_of("web") == 3 and windows() == ["web 09:00 0 0 0 0 3"]
     expect runner.wait_for_exit(25s) == 0
     expect runs_of("web") == 6 and windows() == ["web 09:00 2 1 0 0 0"]
-  })
-}
-
-test "a waiting check holds no open files, and a retry that finds no place is a failed try" {
-  with_plan([group("web", retrying(2, "400ms")), group("api", "")], () => {
-    // There's no spare place. A save hangs, so the second turn runs over the first one's retry.
-    Process.resource_limit.answer_next(:ok(72, 72))
-    play("web", [1], 2500ms)
-    play("web", [0, 0], 600ms)
-    play("api", [0, 0], 2s)
-    runner = start_command("run plan --data data --rounds 2")
-    wait(1s)
-    set_disk_fault(:stalled("data"))
-    wait(10s)
-    set_disk_fault(:ok)
-    expect runner.wait_for_exit(5s) == 0
-    expect logged(runner.stderr()) == [
-      "warn: check exited with 1 group=web check=c try=1",
-      "warn: check couldn't start: too many files are open group=web check=c try=2",
-    ]
-    expect windows() == ["web 09:00 2 0 0 0 0", "api 09:00 2 0 0 0 0"]
   })
 }
 

@@ -2,7 +2,6 @@
 // after 09:00.
 import exec { Script }
 import tasks
-import unix { Process }
 import server/scenarios {
   move_clock, power_loss, read_file, run_command, set_disk_fault, start_command, wait, write_file,
 }
@@ -48,22 +47,6 @@ fn windows() -> List<Text> {
   result = run_command("report plan --data data --windows")
   expect result.exit_code == 0
   rows(result.stdout).map(row => row.replace("site 2027-03-01T", "").replace(":00Z", ""))
-}
-
-test "checks that hang can't use up the open files that another needs" {
-  with_checks([("hung", "10s", "19s"), ("silent", "10s", "5s")], () => {
-    // This leaves one spare place, so two of the hung check's runs fit at a time.
-    Process.resource_limit.answer_next(:ok(76, 76))
-    runner = start_command("run plan --data data --rounds 6")
-
-    // The second round is 5 s late, so it and the third still hang when the fourth starts.
-    wait(9s)
-    set_disk_fault(:stalled("data"))
-    wait(6s)
-    set_disk_fault(:ok)
-    expect runner.wait_for_exit(1m) == 0 and windows() == ["09:00 6 1 5 0 0"]
-    expect runner.stderr().count(`too many files are open group="site" check="hung"`) == 1
-  })
 }
 
 test "a signal mid-round starts nothing more, and lets the running checks end" {

@@ -1,6 +1,5 @@
 // What `alerts` prints and exits with, and the plans that are refused for their alerts.
 import io
-import unix { Process }
 import server/scenarios { CommandResult, read_file, run_command, write_file }
 import ./machine { with_plan, write_plan }
 import ./plans { Alert, Check, Group, Plan }
@@ -130,46 +129,5 @@ test "every command refuses a plan in which a check that never passes could leav
     result = run_command(each("run --rounds 1", "report", "alerts") + " plan --data fresh")
     expect result.exit_code == 2 and result.stdout == "" and result.stderr.contains("short")
     expect not io.exists("fresh")
-  })
-}
-
-test "a folder from before runners had ids still opens, and its running check is one bad event" {
-  check = Check { program: "up", interval: "1s", timeout: "18250d" }
-  web = Group { name: "web", objective: 90, checks: [check] }
-  with_plan(Plan { window: "18250d", groups: [web] }, () => {
-    write_file(
-      "data/2019-12-20T00:00:00Z.json",
-      `{"length": 1576800000, "groups": {"web": {"running": 1, "good": 8, "failed": 0, "timed_out": 0, "abandoned": 0}}}`,
-    )
-    gate = Group {
-      name: "web",
-      objective: 99.9,
-      checks: [Check { program: "up", interval: "1m", timeout: "10s" }],
-      alerts: [Alert { burn: 14.4, long: "1h", short: "5m" }],
-    }
-
-    write_plan("gate", Plan { window: "18250d", groups: [gate] })
-    expect run_command("alerts gate --data data") == CommandResult {
-      exit_code: 3,
-      stdout: """
-        group  alert  state   notice  threshold     long    short
-        web    page   firing  -          14.40x  111.12x  111.12x
-
-        """,
-    }
-
-    Process.resource_limit.answer_next(:ok(1 << 20, 1 << 20))
-    endless = run_command("run plan --data data")
-    expect endless.exit_code == 2 and endless.stdout == "" and endless.stderr.contains("ulimit")
-    expect run_command("report plan --data data").stdout == """
-      group  objective  good  bad  running  allowance  remaining   burn
-      web          90%     8    1        0          0         -1  1.12x
-
-      """
-    expect run_command("run plan --data data --rounds 2").stdout == """
-      group  objective  good  bad  running  allowance  remaining   burn
-      web          90%    10    1        0          1          0  0.91x
-
-      """
   })
 }

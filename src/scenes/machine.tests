@@ -2,6 +2,7 @@
 // checks. The clock starts just after 2027-03-01T09:00:00Z. This file has the helpers that they
 // share, and plans.tests builds their plans.
 import exec { Script }
+import unix { Process }
 import server/scenarios { HostProcess, power_loss, run_command, write_file }
 import /src/launcher { own_program }
 import /src/main
@@ -17,6 +18,7 @@ pub fn with_plan(plan: Plan, scene: fn()) {
     // Any other program is missing. Turn this off to have the real launcher look for it.
     Exec.only_scripts = true
     install("up", Script {})
+    install("down", Script { code: 1 })
     install("broken", Script { code: 7, steps: [:stderr("no route\n")] })
     install("slow", Script { steps: [:sleep(20s)] })
     install("hung", Script { steps: [:sleep(24h)], ignores_signals: true })
@@ -29,6 +31,23 @@ pub fn write_plan(file: Str, plan: Plan) { write_file(file, plan.to_json()) }
 // Makes each run of a program play this script, which stands in for the launcher too.
 pub fn install(program: Str, script: Script) { Exec.register(own_program, script, [program]) }
 
+// Makes just the next runs of a program exit with these codes, after this long.
+pub fn play(program: Str, codes: [Int], time: Duration = 0s) {
+  for code in codes {
+    Exec.register_once(own_program, Script { code, steps: [:sleep(time)] }, [program])
+  }
+}
+
+// This holds for the next run only.
+pub fn limit_open_files(limit: Int) { Process.resource_limit.answer_next(:ok(limit, limit)) }
+
+// Returns the log of a run, which has to succeed.
+pub fn run_rounds(count: Int) -> Text {
+  result = run_command("run plan --data data --rounds {count}")
+  expect result.exit_code == 0
+  result.stderr
+}
+
 // The test runs once with each.
 pub fn kill_or_cut_power(runner: HostProcess) {
   if each(true, false) { runner.signal(:kill) } else { power_loss() }
@@ -38,6 +57,9 @@ pub fn kill_or_cut_power(runner: HostProcess) {
 pub fn rows(table: Str) -> List<Text> {
   table.lines()[1..].map(line => line.words().list().join(" "))
 }
+
+// The first group's good, bad and running checks in a table of budgets.
+pub fn counts(table: Str) -> Text { table.lines()[1].words().list()[2..5].join(" ") }
 
 // The rows that `report` or `alerts` prints now.
 pub fn rows_of(command: Str) -> List<Text> {
@@ -61,3 +83,25 @@ pub fn events_in(window: Str) -> Int {
 
 // The number of events in all windows.
 pub fn event_count() -> Int { windows().sum(window => events_in(window)) }
+
+// The tries in a log, without their start times.
+pub fn logged_tries(log: Str) -> List<Text> {
+  log.lines().filter(line => line.starts_with("warn: check ")).map(line => {
+    line.replace("\"", "").words().filter(word => not word.starts_with("started=")).join(" ")
+  })
+}
+
+// What each `notify` was told: its group, alert, state, time, two rates and remaining budget.
+pub fn told() -> List<Text> {
+  Exec.start_settings.filter(start => not start.env.is_empty()).map(start => {
+    start.env
+      .map(variable => {
+        if variable.value.strip_prefix("2027-03-01T") is some(time) {
+          copy time[..8]
+        } else {
+          copy variable.value
+        }
+      })
+      .join(" ")
+  })
+}

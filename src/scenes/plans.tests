@@ -45,6 +45,25 @@ pub fn copies(count: Size, check: Check) -> List<Check> {
   List.filled_by(count, n => Check { ..check, name: "{check.program}{n}" })
 }
 
+pub type Seconds = Int where 1 <= it <= 4
+pub type FewRetries = Int where 0 <= it <= 2
+
+// A check's times, for a test to generate.
+pub data Timing { interval: Seconds, timeout: Seconds, retries: FewRetries, retry_after: Seconds }
+
+pub fn Timing.check(self, program: Str) -> Check {
+  Check {
+    program,
+    interval: "{@interval}s",
+    timeout: "{@timeout}s",
+    retries: @retries,
+    retry_after: "{@retry_after}s",
+  }
+}
+
+// The seconds that a turn takes if it needs all of its tries, and each has all of its time.
+pub fn Timing.longest_time(self) -> Int { @timeout * (@retries + 1) + @retry_after * @retries }
+
 pub fn Plan.to_json(self) -> Text {
   object([
     ("window", quoted(@window)),

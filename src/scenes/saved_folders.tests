@@ -1,7 +1,7 @@
 // What each command makes of a data folder that earlier runs have left, in windows of 50 years.
 import exec { Script }
 import server/scenarios { CommandResult, run_command, write_file }
-import ./machine { install, with_plan }
+import ./machine { install, with_plan, write_plan }
 import ./plans { Alert, Check, Group, Plan }
 
 with scenarios
@@ -121,5 +121,30 @@ test "a misspelled setting is refused, with the right spelling" {
     write_file(this_window, `{"length": 1576800000, "groups": {"web": {"good": 1}}}`)
     result = run_command("report misspelled --data data")
     expect result.exit_code == 2 and result.stdout == "" and result.stderr.contains("period")
+  })
+}
+
+test "a folder from before runners had ids still opens, and its running check is one bad event" {
+  with_plan(Plan { window: "18250d", groups: [web] }, () => {
+    write_file(
+      this_window,
+      `{"length": 1576800000, "groups": {"web": {"running": 1, "good": 8, "failed": 0, "timed_out": 0, "abandoned": 0}}}`,
+    )
+    gate = Group {
+      name: "web",
+      objective: 99.9,
+      checks: [Check { program: "up", interval: "1m", timeout: "10s" }],
+      alerts: [Alert { burn: 14.4, long: "1h", short: "5m" }],
+    }
+
+    write_plan("gate", Plan { window: "18250d", groups: [gate] })
+    expect run_command("alerts gate --data data") == CommandResult {
+      exit_code: 3,
+      stdout: """
+        group  alert  state   notice  threshold     long    short
+        web    page   firing  -          14.40x  111.12x  111.12x
+
+        """,
+    }
   })
 }
