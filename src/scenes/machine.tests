@@ -3,7 +3,7 @@
 // share, and plans.tests builds their plans.
 import exec { Script }
 import unix { Process }
-import server/scenarios { HostProcess, power_loss, run_command, write_file }
+import server/scenarios { HostProcess, power_loss, run_command, wait, write_file }
 import /src/launcher { own_program }
 import /src/main
 import ./plans { Plan }
@@ -31,12 +31,19 @@ pub fn write_plan(file: Str, plan: Plan) { write_file(file, plan.to_json()) }
 // Makes each run of a program play this script, which stands in for the launcher too.
 pub fn install(program: Str, script: Script) { Exec.register(own_program, script, [program]) }
 
-// Makes just the next runs of a program exit with these codes, after this long.
+// Makes just its next run play this script. Those of several calls play in order.
+pub fn install_once(program: Str, script: Script) {
+  Exec.register_once(own_program, script, [program])
+}
+
+// Makes the next runs of a program exit with these codes, after this long.
 pub fn play(program: Str, codes: [Int], time: Duration = 0s) {
   for code in codes {
-    Exec.register_once(own_program, Script { code, steps: [:sleep(time)] }, [program])
+    install_once(program, Script { code, steps: [:sleep(time)] })
   }
 }
+
+pub fn runs_of(program: Str) -> Int { Exec.calls.count(call => call.has(program)) }
 
 // This holds for the next run only.
 pub fn limit_open_files(limit: Int) { Process.resource_limit.answer_next(:ok(limit, limit)) }
@@ -51,6 +58,13 @@ pub fn run_rounds(count: Int) -> Text {
 // The test runs once with each.
 pub fn kill_or_cut_power(runner: HostProcess) {
   if each(true, false) { runner.signal(:kill) } else { power_loss() }
+}
+
+pub fn press_ctrl_c_twice(runner: HostProcess) {
+  for _ in 0..2 {
+    wait(1s)
+    runner.signal(:int)
+  }
 }
 
 // A table's rows, without its heading or its padding.

@@ -9,7 +9,7 @@ import ./machine {
   counts, install, limit_open_files, logged_tries, play, rows_of, run_rounds, told, windows,
   with_plan,
 }
-import ./plans { Alert, Check, Group, Plan, Timing, copies, site }
+import ./plans { Alert, Check, Group, Plan, Timing, copies, one_check, site }
 
 with scenarios
 
@@ -141,9 +141,7 @@ test "checks that hang can't use up the open files that another needs" {
 }
 
 test "a waiting check holds no open files, and a retry that finds no place is a failed try" {
-  web = Check { program: "web", name: "c", timeout: "3s", retries: 2, retry_after: "400ms" }
-  api = Check { program: "api", name: "c", timeout: "3s" }
-  groups = [Group { name: "web", checks: [web] }, Group { name: "api", checks: [api] }]
+  groups = [one_check("web", retries: 2, retry_after: "400ms"), one_check("api")]
   with_plan(Plan { groups }, () => {
     // There's no spare place. A save hangs, so the second turn runs over the first one's retry.
     limit_open_files(72)

@@ -40,6 +40,19 @@ pub data Plan { window: Text? = "1m", groups: List<Group> }
 // A plan with one group, "site", whose objective is 50.
 pub fn site(checks: [Check]) -> Plan { Plan { groups: [Group { name: "site", checks }] } }
 
+pub const page = Alert {}
+
+// A group whose one check, "c", runs the program of the group's name, with a timeout of 3 s.
+pub fn one_check(
+  name: Str,
+  retries: Int? = none,
+  retry_after: Text? = none,
+  alerts: [Alert] = [],
+) -> Group {
+  check = Check { program: name, name: "c", timeout: "3s", retries, retry_after }
+  Group { name, checks: [check], alerts }
+}
+
 // That many of this check, each under a name of its own.
 pub fn copies(count: Size, check: Check) -> List<Check> {
   List.filled_by(count, n => Check { ..check, name: "{check.program}{n}" })
