@@ -20,6 +20,8 @@ pub fn with_plan(plan: Plan, scene: fn()) {
     install("up", Script {})
     install("down", Script { code: 1 })
     install("broken", Script { code: 7, steps: [:stderr("no route\n")] })
+    install("tell", Script {})
+    install("brief", Script { steps: [:sleep(3s)] })
     install("slow", Script { steps: [:sleep(20s)] })
     install("hung", Script { steps: [:sleep(24h)], ignores_signals: true })
     scene()
@@ -102,6 +104,20 @@ pub fn event_count() -> Int { windows().sum(window => events_in(window)) }
 pub fn logged_tries(log: Str) -> List<Text> {
   log.lines().filter(line => line.starts_with("warn: check ")).map(line => {
     line.replace("\"", "").words().filter(word => not word.starts_with("started=")).join(" ")
+  })
+}
+
+// The notices in a log, with their times cut to the second.
+pub fn logged_notices(log: Str) -> List<Text> {
+  log.lines().filter(line => line.contains(": alert ")).map(line => {
+    line.replace("\"", "")
+      .words()
+      .map(word => if word.strip_prefix("time=2027-03-01T") is some(time) {
+        copy time[..8]
+      } else {
+        copy word
+      })
+      .join(" ")
   })
 }
 

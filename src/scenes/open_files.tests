@@ -9,7 +9,7 @@ import ./machine {
   counts, install, limit_open_files, logged_tries, play, rows_of, run_rounds, told, windows,
   with_plan,
 }
-import ./plans { Alert, Check, Group, Plan, Timing, copies, one_check, site }
+import ./plans { Check, Group, Plan, Timing, copies, notifying, one_check, page, site }
 
 with scenarios
 
@@ -163,11 +163,7 @@ test "a waiting check holds no open files, and a retry that finds no place is a 
 }
 
 test "each notify counts as a check toward the open files, and one that hangs holds up nothing" {
-  alerts = [
-    Alert { name: "a", notify: "hung", timeout: "25s" },
-    Alert { name: "page" },
-    Alert { name: "b", notify: "up", timeout: "25s" },
-  ]
+  alerts = [notifying("hung", name: "a"), page, notifying("tell", name: "b")]
   web = Group { name: "web", checks: copies(2, Check { program: "down", timeout: "5s" }), alerts }
   with_plan(Plan { groups: [web] }, () => {
     limit_open_files(79)

@@ -42,6 +42,17 @@ pub fn site(checks: [Check]) -> Plan { Plan { groups: [Group { name: "site", che
 
 pub const page = Alert {}
 
+// The same alert, with a `notify` that runs this program and has 25 s.
+pub fn notifying(program: Str, name: Str = "page") -> Alert {
+  Alert { name, notify: program, timeout: "25s" }
+}
+
+// A group with a check for each of these programs, every 10 s.
+pub fn group(name: Str, programs: [Str], alerts: [Alert] = []) -> Group {
+  checks = List.filled_by(programs.size, n => Check { program: programs[n], name: "{n}" })
+  Group { name, checks, alerts }
+}
+
 // A group whose one check, "c", runs the program of the group's name, with a timeout of 3 s.
 pub fn one_check(
   name: Str,

@@ -1,9 +1,10 @@
 // What a signal, and then a further Ctrl-C, does to the checks, their retries and the notices.
 import server/scenarios { set_disk_fault, start_command, wait }
 import ./machine {
-  logged_tries, play, press_ctrl_c_twice, rows, rows_of, runs_of, windows, with_plan,
+  logged_tries, play, press_ctrl_c_twice, rows, rows_of, run_rounds, runs_of, told, windows,
+  with_plan,
 }
-import ./plans { Check, Plan, one_check, page, site }
+import ./plans { Check, Plan, group, notifying, one_check, page, site }
 
 with scenarios
 
@@ -104,5 +105,34 @@ test "a signal during a round's slow save stops the earlier round's retry" {
     // The second round was already counted, and is taken back.
     expect runner.wait_for_exit(1s) == 0 and runs_of("web") == 1
     expect windows() == ["web 09:00 0 1 0 0 0"]
+  })
+}
+
+test "an ordinary stop judges the last round, and waits for its notify" {
+  with_plan(Plan { groups: [group("web", ["down"], [notifying("brief")])] }, () => {
+    play("down", [1], 5s)
+    runner = start_command("run plan --data data")
+    wait(1s)
+    runner.signal(each(:term, :int, :hup))
+    wait(6s)
+    runner.signal(each(:term, :hup))
+    expect rows_of("alerts") == ["web page firing undelivered 1.50x 2.00x 2.00x"]
+    expect runner.wait_for_exit(2s) == 0 and Exec.signals.is_empty()
+    expect rows_of("alerts") == ["web page firing firing 1.50x 2.00x 2.00x"]
+  })
+}
+
+test "a further Ctrl-C kills a notify and starts no more, and the next run sends both notices" {
+  web = group("web", ["down"], [notifying("tell")])
+  api = group("api", ["hung"], [notifying("tell")])
+  with_plan(Plan { groups: [web, api] }, () => {
+    play("tell", [0], 20s)
+    runner = start_command("run plan --data data")
+    press_ctrl_c_twice(runner)
+    expect runner.wait_for_exit(1s) == 0 and Exec.signals == [:kill, :kill] and told().size == 1
+    expect rows_of("alerts").all(row => row.contains("firing undelivered"))
+    _ = run_rounds(1)
+    expect told()[1..]
+      == ["web page firing 09:00:00 2.00x 2.00x -1", "api page firing 09:00:02 2.00x 2.00x -1"]
   })
 }
