@@ -1,10 +1,9 @@
-// Compares whole runs of the real main with a plain list of what each check did. The simulated
-// clock starts just after 09:00, and times here are in milliseconds from then.
-import exec { Script }
+// Compares whole runs with a plain list of what each check did, which shares no code with the
+// program. Times here are in milliseconds from 09:00.
 import random { Rng }
 import server/scenarios { power_loss, read_file, run_command, start_command, wait }
-import ./launcher { own_program }
-import ./main
+import ./machine { play, rows_of, with_plan }
+import ./plans { Check, Group, Percent, Plan }
 
 with scenarios
 
@@ -15,7 +14,7 @@ table Team | objective: Int | period_minutes: Int | burn_minutes: Int {
 }
 
 // One start of a check's command, which would exit with `code` after `takes` if nothing killed it.
-data Try { start: Int, takes: Int, code: Int }
+data Try { program: Text, start: Int, takes: Int, code: Int }
 
 // One turn of a check. `tries` has those that would start if the runner were never stopped.
 data Run { team: Team, start: Int, tries: List<Try>, timeout: Int }
@@ -29,46 +28,49 @@ table Stop {
 
 // Gives each team the same names for its checks, and each try a result and a length of its own.
 // Timeouts and stops fall between whole seconds, so that none ties with an exit or a retry.
-fn draw_plan(edit rng: Rng, stop_at: Int) -> (Text, List<Run>) {
-  var groups = List<Text>(), runs = List<Run>()
+fn draw_plan(edit rng: Rng, stop_at: Int) -> (Plan, List<Run>) {
+  var groups = List<Group>(), runs = List<Run>()
   for team in Team.all {
-    var checks = List<Text>()
+    var checks = List<Check>()
     for name in 0..=rng.below(3) {
       program = "{team.name}{name}"
       interval = [30_000, 50_000, 70_000][rng.below(3)]
       timeout = [9_700, 44_700, 79_700][rng.below(3)]
       retries = [0, 0, 0, 1, 2, 5][rng.below(6)]
       pause = [40, 5_040, 35_040][rng.below(3)]
-      checks.push(
-        "\"{name}\": \{\"command\": [\"{program}\"], \"interval\": \"{interval}ms\", \"timeout\": \"{timeout}ms\", \"retries\": {retries}, \"retry_after\": \"{pause}ms\"}"
-      )
+      checks.push(Check {
+        program,
+        name: "{name}",
+        interval: "{interval}ms",
+        timeout: "{timeout}ms",
+        retries,
+        retry_after: "{pause}ms",
+      })
 
       var all_tries = List<Try>()
       for turn in 0..=stop_at / interval {
-        tries = draw_tries(edit rng, turn * interval, timeout, retries, pause, all_tries)
+        tries = draw_tries(edit rng, program, turn * interval, timeout, retries, pause, all_tries)
         runs.push(Run { team, start: turn * interval, tries, timeout })
         all_tries.extend(tries)
       }
-
-      for drawn in all_tries
-          .filter(drawn => drawn.start < stop_at)
-          .sorted_by(drawn => drawn.start) {
-        script = Script { code: drawn.code, steps: [:sleep(drawn.takes * 1ms)] }
-        Exec.register_once(own_program, script, [program])
-      }
     }
 
-    groups.push(
-      "\"{team.name}\": \{\"objective\": {team.objective}, \"period\": \"{team.period_minutes}m\", \"burn_period\": \"{team.burn_minutes}m\", \"checks\": \{{checks.join(",")}}}"
-    )
+    groups.push(Group {
+      name: team.name,
+      objective: Percent(team.objective),
+      period: "{team.period_minutes}m",
+      burn_period: "{team.burn_minutes}m",
+      checks,
+    })
   }
 
-  (`{"window": "1m", "groups": {` + groups.join(",") + "}}", runs)
+  (Plan { groups }, runs)
 }
 
 // Scripts are handed out in order, so no retry starts together with one of the check's `others`.
 fn draw_tries(
   edit rng: Rng,
+  program: Str,
   first_start: Int,
   timeout: Int,
   retries: Int,
@@ -80,7 +82,7 @@ fn draw_tries(
     var takes = rng.below(timeout / 700) * 1000
     while others.any(other => other.start == start + takes + pause) { takes += 1000 }
     code = if rng.below(3 + retries) < 2 { 0 } else { 3 }
-    tries.push(Try { start, takes, code })
+    tries.push(Try { program, start, takes, code })
     if code == 0 or takes > timeout or tries.size > retries { return tries }
     start += takes + pause
   }
@@ -128,20 +130,19 @@ fn events_since(runs: [Run], team: Team, minute: Int, stop: Stop, stop_at: Int) 
   (good, recent.size - good)
 }
 
-fn rows(table: Str) -> List<Text> {
-  table.lines()[1..].map(line => line.words().list().join(" "))
-}
-
 test "however the exits interleave and the run stops, each window has the checks that started in it" (
   seed: u64,
   stop: Stop,
 ) {
-  scenarios.run(main.main, autostart: false, () => {
-    Exec.only_scripts = true
-    var rng = random.new(seed)
-    stop_at = rng.below(200) * 1000 + 300
-    (plan, runs) = draw_plan(edit rng, stop_at)
-    scenarios.write_file("plan", plan)
+  var rng = random.new(seed)
+  stop_at = rng.below(200) * 1000 + 300
+  (plan, runs) = draw_plan(edit rng, stop_at)
+  with_plan(plan, () => {
+    tries = runs.flat_map(run => run.tries.filter(drawn => drawn.start < stop_at))
+    for drawn in tries.sorted_by(drawn => drawn.start) {
+      play(drawn.program, [drawn.code], drawn.takes * 1ms)
+    }
+
     runner = start_command("run plan --data data")
     wait(stop_at * 1ms)
     match stop {
@@ -157,8 +158,7 @@ test "however the exits interleave and the run stops, each window has the checks
 
     wait(290s - stop_at * 1ms)
     expect Exec.calls.size == runs.sum(run => run.tries_before(stop_at))
-    expect rows(run_command("report plan --data data").stdout)
-      == Team.all.map(team => expected_budget(runs, team, 4, stop, stop_at))
+    expect rows_of("report") == Team.all.map(team => expected_budget(runs, team, 4, stop, stop_at))
 
     // The next run records what a crash left running. Its own round is in a window of its own.
     expect run_command("run plan --data data --rounds 1").exit_code == 0

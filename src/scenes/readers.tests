@@ -1,27 +1,24 @@
-// These tests run `report` and `alerts` while runners come and go, on a simulated machine whose
-// clock starts just after 09:00.
-import exec { Script }
+// `report` and `alerts`, while runners come and go.
 import io
 import sim
 import server/scenarios {
   HostProcess, run_command, set_disk_fault, start_command, wait, write_file,
 }
-import ./launcher { own_program }
-import ./main
+import ./machine { counts, with_plan, write_plan }
+import ./plans { Alert, Check, Group, Plan }
 
 with scenarios
 
 // Its check passes in 20 s. One bad event overspends the budget and fires the alert.
-const plan = `
-  {"window": "1m", "groups": {"site": {"objective": 99.9, "period": "30d",
-    "checks": {"c": {"command": ["slow"], "interval": "1h", "timeout": "1m"}},
-    "alerts": {"page": {"burn": 14.4, "long": "2h", "short": "2h"}}}}}
-  `
+fn strict_plan(period: Str) -> Plan {
+  checks = [Check { program: "slow", interval: "1h", timeout: "1m" }]
+  alerts = [Alert { burn: 14.4, long: "2h", short: "2h" }]
+  Plan { groups: [Group { name: "site", objective: 99.9, period, checks, alerts }] }
+}
 
 // The folder starts with five good events.
 fn with_history(scene: fn()) {
-  scenarios.run(main.main, autostart: false, files: [("plan", plan)], () => {
-    Exec.register(own_program, Script { steps: [:sleep(20s)] }, ["slow"])
+  with_plan(strict_plan(period: "30d"), () => {
     write_file("data/2027-03-01T08:59:00Z.json", `{"length":60,"groups":{"site":{"good":5}}}`)
     scene()
   })
@@ -34,15 +31,12 @@ fn crash_mid_round() {
   wait(1s)
 }
 
-// The good, bad and running checks in a report.
-fn counts(table: Str) -> Text { table.lines()[1].words().list()[2..5].join(" ") }
-
 test "a crash's check is still bad while the next runner loads its windows" {
   with_history(() => {
     crash_mid_round()
 
     // The runner is slow to load a window that the readers' shorter period doesn't reach.
-    write_file("brief", plan.replace("30d", "1d"))
+    write_plan("brief", strict_plan(period: "1d"))
     for day in [10, 11] {
       write_file("data/2027-02-{day}T00:00:00Z.json", `{"length":60,"groups":{}}`)
     }
@@ -84,7 +78,7 @@ test "a crash's check stays bad though the next runner's plan doesn't reach it" 
   with_history(() => {
     crash_mid_round()
     wait(24h)
-    write_file("brief", plan.replace("30d", "1h"))
+    write_plan("brief", strict_plan(period: "1h"))
     _ = start_command("run brief --data data")
     wait(1s)
     expect counts(run_command("report plan --data data").stdout) == "5 1 1"
@@ -94,7 +88,7 @@ test "a crash's check stays bad though the next runner's plan doesn't reach it" 
 test "a report that's stuck doesn't keep a runner from starting" {
   with_history(() => {
     // Only the report's longer period reaches the window that hangs.
-    write_file("brief", plan.replace("30d", "1d"))
+    write_plan("brief", strict_plan(period: "1d"))
     for day in [10, 11] {
       write_file("data/2027-02-{day}T00:00:00Z.json", `{"length":60,"groups":{}}`)
     }
