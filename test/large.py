@@ -1,46 +1,24 @@
 #!/usr/bin/env python3
 # Runs 611 checks at once in 50 groups, on top of a full 30-day period of 5-minute windows.
-import json
-import os
-import subprocess
-import time
+from helpers import WINDOWS_IN_30_DAYS, budget, shell_check, write_history, write_plan
 
 # Each group's good, broken and hung checks. No two are alike, so a misfiled event shows.
 GROUPS = {f"group{n}": (8 + n // 9, n % 3, n // 3 % 3) for n in range(50)}
 GOOD, BROKEN, HUNG = map(sum, zip(*GROUPS.values()))
 HISTORY = {name: 60 + n for n, name in enumerate(GROUPS)}  # Its good events in each earlier window.
-WINDOWS = 30 * 24 * 12 - 12  # An hour short, so that none leaves the period during the test.
-
-
-def budget(*arguments):
-    began = time.monotonic()
-    result = subprocess.run(
-        [os.environ["PROGRAM"], *arguments, "plan.json", "--data", "data"],
-        capture_output=True, text=True, check=True, timeout=120)
-    print(f"{' '.join(arguments)} took {time.monotonic() - began:.1f} s")
-    return [line.split() for line in result.stdout.splitlines()[1:]], result.stderr
-
-
-def check(line, timeout):
-    return {"command": ["sh", "-c", line], "interval": "1h", "timeout": timeout}
-
+WINDOWS = WINDOWS_IN_30_DAYS - 12  # An hour short, so that none leaves the period during the test.
 
 # A good check passes only if all the good ones are running at the same time.
 together = f"echo >> arrived; until [ $(wc -l < arrived) = {GOOD} ]; do sleep 1; done"
 groups = {}
 for name, (good, broken, hung) in GROUPS.items():
-    checks = [check(together, "60s")] * good + [check("exit 1", "60s")] * broken + [check("sleep 100", "1s")] * hung
+    checks = (
+        [shell_check(together, "1h", "60s")] * good
+        + [shell_check("exit 1", "1h", "60s")] * broken
+        + [shell_check("sleep 100", "1h", "1s")] * hung)
     groups[name] = {"objective": 99.9, "checks": dict(enumerate(checks))}
-with open("plan.json", "w") as plan:
-    json.dump({"groups": groups}, plan)
-
-os.mkdir("data")
-window = json.dumps({"length": 300, "groups": {name: {"good": good} for name, good in HISTORY.items()}})
-latest = int(time.time()) // 300 * 300
-for n in range(WINDOWS):
-    start = time.strftime("%Y-%m-%dT%H:%M:%SZ", time.gmtime(latest - n * 300))
-    with open(f"data/{start}.json", "w") as file:
-        file.write(window)
+write_plan(groups)
+write_history(WINDOWS, {name: {"good": good} for name, good in HISTORY.items()})
 
 expected = []
 for name, (good, broken, hung) in GROUPS.items():

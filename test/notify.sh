@@ -1,6 +1,7 @@
 #!/bin/sh
 # Tries alerts with real `notify` commands and signals. It runs in an empty folder.
 set -eu
+. "$(dirname "$0")/helpers.sh"
 
 # Writes a plan from its one check's program, and its alert's shell line and timeout.
 write_plan() {
@@ -20,28 +21,6 @@ expect_alert() {
   got="$code $(awk 'NR > 1 { print $4, $5 }' table)"
   [ "$got" = "$1" ] || { echo "expected '$1', but got '$got'"; cat log; exit 1; }
 }
-
-eventually() {
-  for _ in $(seq 300); do
-    if "$@" 2> /dev/null; then return; fi
-    sleep 0.1
-  done
-  echo "never true: $*"
-  exit 1
-}
-
-is_gone() { ! kill -0 "$1"; }
-
-start_runner() {
-  rm -f pid
-  "$PROGRAM" run plan.json --data data > out 2> log &
-  runner=$!
-  trap 'kill -KILL $runner 2> /dev/null || true' EXIT
-  eventually test -s pid
-}
-
-# This ignores SIGTERM, and hangs in a process that has left its group.
-stubborn="trap '' TERM; setsid sleep 100 & echo \$! > pid; wait"
 
 # A timeout kills all that `notify` started, and gives no event.
 write_plan false "echo no route >&2; $stubborn" 2s

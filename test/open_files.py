@@ -1,28 +1,26 @@
 #!/usr/bin/env python3
 # Runs checks under a low limit on open files.
-import json
 import os
 import resource
 import shutil
 import signal
 import subprocess
-import time
+
+from helpers import PROGRAM, counts, shell_check, site, size_of, wait_until, write_plan
 
 
 # Starts checks that all run the same shell line.
 def start(limit, rounds, line, count=300):
-    checks = {f"c{n}": {"command": ["sh", "-c", line], "interval": "1s", "timeout": "60s"} for n in range(count)}
-    with open("plan.json", "w") as plan:
-        json.dump({"groups": {"site": {"objective": 50, "checks": checks}}}, plan)
+    write_plan(site({f"c{n}": shell_check(line, "1s", "60s") for n in range(count)}))
     return subprocess.Popen(
-        [os.environ["PROGRAM"], "run", "plan.json", "--data", f"data{limit}", "--rounds", str(rounds)],
+        [PROGRAM, "run", "plan.json", "--data", f"data{limit}", "--rounds", str(rounds)],
         preexec_fn=lambda: resource.setrlimit(resource.RLIMIT_NOFILE, (limit, limit)),
         stdout=subprocess.PIPE, stderr=subprocess.PIPE, text=True)
 
 
 def expect_events(runner, good, bad):
     table, log = runner.communicate()
-    assert runner.returncode == 0 and table.split()[10:12] == [str(good), str(bad)], (table, log)
+    assert runner.returncode == 0 and counts(table) == [[good, bad, 0]], (table, log)
 
 
 # A plan that doesn't fit is refused before it spends any budget.
@@ -43,8 +41,7 @@ expect_events(start(1024, 3, "sleep 2.5", 80), 240, 0)
 # Checks that hang take every place, which leaves files for each round's save.
 shutil.rmtree("data1264")
 runner = start(1264, 3, "echo >> hung; sleep 100", 100)
-while runner.poll() is None and not (os.path.exists("hung") and os.path.getsize("hung") == 300):
-    time.sleep(0.1)
+wait_until(lambda: size_of("hung") == 300, runner)
 runner.send_signal(signal.SIGINT)
 line = runner.stderr.readline()
 assert line.endswith("Ctrl-C abandons them running=300\n"), line

@@ -1,42 +1,34 @@
 #!/usr/bin/env python3
 # Restarts a runner beside real readers, with 100 groups and a full 30-day period.
-import json
-import os
 import signal
 import subprocess
 import time
 from concurrent.futures import ThreadPoolExecutor
 
+from helpers import PROGRAM, WINDOWS_IN_30_DAYS, shell_check, size_of, wait_until, write_history, write_plan
+
 GROUPS = [f"g{n}" for n in range(100)]
-check = {"command": ["sh", "-c", "echo >> starts; sleep 100"], "interval": "10m", "timeout": "5m"}
+check = shell_check("echo >> starts; sleep 100", "10m", "5m")
 alerts = {"page": {"burn": 14.4, "long": "1h", "short": "1h"}}
 for name, period in [("plan", "30d"), ("brief", "1d")]:
     group = {"objective": 99.999, "period": period, "checks": {"c": check}, "alerts": alerts}
-    with open(name, "w") as plan:
-        json.dump({"groups": dict.fromkeys(GROUPS, group)}, plan)
-
-os.mkdir("data")
-window = json.dumps({"length": 300, "groups": dict.fromkeys(GROUPS, {"good": 5})})
-latest = int(time.time()) // 300 * 300
-for n in range(30 * 24 * 12):
-    with open(time.strftime("data/%Y-%m-%dT%H:%M:%SZ.json", time.gmtime(latest - n * 300)), "w") as file:
-        file.write(window)
+    write_plan(dict.fromkeys(GROUPS, group), name)
+write_history(WINDOWS_IN_30_DAYS, dict.fromkeys(GROUPS, {"good": 5}))
 
 started = []
 
 
 def start(verb, plan="plan"):
     started.append(subprocess.Popen(
-        [os.environ["PROGRAM"], verb, plan, "--data", "data"],
+        [PROGRAM, verb, plan, "--data", "data"],
         stdout=subprocess.PIPE, stderr=subprocess.DEVNULL, text=True))
     return started[-1]
 
 
-def wait_for_starts(count):
+# Returns the seconds that it took.
+def wait_for_starts(runner, count):
     began = time.monotonic()
-    while not os.path.exists("starts") or os.path.getsize("starts") < count:
-        assert time.monotonic() - began < 30, "the round didn't start"
-        time.sleep(0.01)
+    wait_until(lambda: size_of("starts") >= count, runner, timeout=30, pause=0.01)
     return time.monotonic() - began
 
 
@@ -46,7 +38,7 @@ def expect_one_bad_each(report):
 
 
 def keep_reading(verb, plan):
-    while os.path.getsize("starts") < 2 * len(GROUPS) and suspended.poll() is None:
+    while size_of("starts") < 2 * len(GROUPS) and suspended.poll() is None:
         reader = start(verb, plan)
         if verb == "report":
             expect_one_bad_each(reader)
@@ -57,7 +49,7 @@ def keep_reading(verb, plan):
 with ThreadPoolExecutor(3) as pool:
     try:
         crashed = start("run")
-        wait_for_starts(len(GROUPS))
+        wait_for_starts(crashed, len(GROUPS))
         crashed.kill()
         crashed.wait()
 
@@ -67,8 +59,8 @@ with ThreadPoolExecutor(3) as pool:
 
         # The readers with the brief plan are quick, so they see each stage of the restart.
         loops = [pool.submit(keep_reading, *job) for job in [("report", "plan"), ("report", "brief"), ("alerts", "brief")]]
-        start("run")
-        print(f"the round started in {wait_for_starts(2 * len(GROUPS)):.1f} s")
+        restarted = start("run")
+        print(f"the round started in {wait_for_starts(restarted, 2 * len(GROUPS)):.1f} s")
         assert start("run").wait(30) == 1
         for loop in loops:
             loop.result()

@@ -1,9 +1,10 @@
 #!/usr/bin/env python3
 # Retries 600 real checks at once, and stops them with a real signal.
-import json
 import os
 import subprocess
 import time
+
+from helpers import PROGRAM, count_in, counts, site, size_of, wait_until, write_plan
 
 CHECKS = 600
 
@@ -14,21 +15,15 @@ def start(name, line, **settings):
     checks = {
         n: {"command": ["sh", "-c", f"echo >> $0; {line(n)}", f"{name}/{n}"], "interval": "1h", "timeout": "60s", **settings}
         for n in range(CHECKS)}
-    with open("plan.json", "w") as plan:
-        json.dump({"groups": {"site": {"objective": 50, "checks": checks}}}, plan)
+    write_plan(site(checks))
     with open("log", "w") as log:
         return subprocess.Popen(
-            [os.environ["PROGRAM"], "run", "plan.json", "--data", f"{name}.data", "--rounds", "1"],
+            [PROGRAM, "run", "plan.json", "--data", f"{name}.data", "--rounds", "1"],
             stdout=subprocess.PIPE, stderr=log, text=True)
 
 
 def tries(name):
-    return [os.path.getsize(f"{name}/{n}") if os.path.exists(f"{name}/{n}") else 0 for n in range(CHECKS)]
-
-
-def logged(words):
-    with open("log") as log:
-        return log.read().count(words)
+    return [size_of(f"{name}/{n}") for n in range(CHECKS)]
 
 
 def expect_events(runner, good, bad):
@@ -36,16 +31,7 @@ def expect_events(runner, good, bad):
         table, _ = runner.communicate(timeout=100)
     finally:
         runner.kill()
-    assert runner.returncode == 0 and table.split()[10:13] == [str(good), str(bad), "0"], table
-
-
-def wait_until(runner, is_ready):
-    deadline = time.monotonic() + 60
-    while not is_ready():
-        if time.monotonic() > deadline:
-            runner.kill()
-            raise AssertionError("the tries didn't come")
-        time.sleep(0.005)
+    assert runner.returncode == 0 and counts(table) == [[good, bad, 0]], table
 
 
 # A check needs from one to seven tries, and may have six.
@@ -56,14 +42,14 @@ expect_events(runner, CHECKS - needs.count(7), needs.count(7))
 print(f"{sum(tries('mixed'))} tries took {time.monotonic() - began:.1f} s")
 assert tries("mixed") == [min(need, 6) for need in needs]
 for number in range(1, 7):
-    assert logged(f" try={number}\n") == sum(need > number for need in needs), number
+    assert count_in("log", f" try={number}\n") == sum(need > number for need in needs), number
 
 # A signal doesn't sit out the waits.
 runner = start("waiting", lambda n: "false", retries=5, retry_after="1h")
-wait_until(runner, lambda: logged("try=1") == CHECKS)
+wait_until(lambda: count_in("log", "try=1") == CHECKS, runner, pause=0.005)
 runner.terminate()
 expect_events(runner, 0, CHECKS)
-assert tries("waiting") == [1] * CHECKS and logged("warn: check") == CHECKS
+assert tries("waiting") == [1] * CHECKS and count_in("log", "warn: check") == CHECKS
 
 # Nor does it wait for all that are due to be launched. The first retry sends this one, and the
 # others that see that it has been sent leave a mark.
@@ -74,4 +60,4 @@ with open("pid", "w") as pid, open("late", "w"):
 expect_events(runner, 0, CHECKS)
 print(f"{os.path.getsize('late')} retries began after the signal")
 assert max(tries("due")) == 2 and os.path.getsize("late") < CHECKS // 2
-assert logged("warn: check") == sum(tries("due"))
+assert count_in("log", "warn: check") == sum(tries("due"))

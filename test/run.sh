@@ -1,6 +1,7 @@
 #!/bin/sh
 # Tries the built program, $PROGRAM, with real processes and signals. It runs in an empty folder.
 set -eu
+. "$(dirname "$0")/helpers.sh"
 
 # Writes a plan with one group, from pairs of a shell line and its timeout.
 write_plan() {
@@ -19,27 +20,6 @@ expect_window() {
   got=$("$PROGRAM" report plan.json --data data --windows | awk 'NR > 1 { print $3, $4, $5, $6, $7 }')
   [ "$got" = "$1" ] || { echo "expected '$1', but got '$got'"; cat log; exit 1; }
 }
-
-eventually() {
-  for _ in $(seq 300); do
-    if "$@" 2> /dev/null; then return; fi
-    sleep 0.1
-  done
-  echo "never true: $*"
-  exit 1
-}
-
-is_gone() { ! kill -0 "$1"; }
-
-start_runner() {
-  "$PROGRAM" run plan.json --data data > out 2> log &
-  runner=$!
-  trap 'kill -KILL $runner 2> /dev/null || true' EXIT
-  eventually test -s pid
-}
-
-# This ignores SIGTERM, and hangs in a process that has left its group.
-stubborn="trap '' TERM; setsid sleep 100 & echo \$! > pid; wait"
 
 # Each kind of exit is one event, and a timeout kills all that the check started.
 write_plan true 30s 'echo no route >&2; exit 7' 30s 'kill -KILL $$' 30s 'yes >&2' 2s "$stubborn" 5s

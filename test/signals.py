@@ -1,36 +1,23 @@
 #!/usr/bin/env python3
 # Signals the runner as the first of 600 real checks starts.
-import json
 import os
 import signal
 import subprocess
 import time
 
-
-def log_has(folder, words):
-    with open(f"{folder}/log") as log:
-        return words in log.read()
-
-
-def wait_until(is_ready):
-    deadline = time.monotonic() + 60
-    while not is_ready():
-        assert time.monotonic() < deadline
-        time.sleep(0.001)
+from helpers import PROGRAM, count_in, counts, shell_check, site, wait_until, write_plan
 
 
 # Returns the number of checks that started, and the good, bad and running ones in the budgets.
 def stop_early(folder, signals):
     os.mkdir(folder)
     line = "echo >> starts; until [ -e go ]; do sleep 0.1; done"
-    check = {"command": ["sh", "-c", line], "interval": "1h", "timeout": "100s"}
-    with open(f"{folder}/plan.json", "w") as plan:
-        json.dump({"groups": {"site": {"objective": 50, "checks": dict.fromkeys(range(600), check)}}}, plan)
+    write_plan(site(dict.fromkeys(range(600), shell_check(line, "1h", "100s"))), f"{folder}/plan.json")
     with open(f"{folder}/log", "w") as log:
         runner = subprocess.Popen(
-            [os.environ["PROGRAM"], "run", "plan.json", "--data", "data"], cwd=folder, stdout=subprocess.PIPE, stderr=log)
+            [PROGRAM, "run", "plan.json", "--data", "data"], cwd=folder, stdout=subprocess.PIPE, stderr=log)
     try:
-        wait_until(lambda: os.path.exists(f"{folder}/starts"))
+        wait_until(lambda: os.path.exists(f"{folder}/starts"), runner, pause=0.001)
 
         # While the runner is suspended, what it has launched can be counted exactly.
         runner.send_signal(signal.SIGSTOP)
@@ -38,7 +25,7 @@ def stop_early(folder, signals):
         before = os.path.getsize(f"{folder}/starts")
         runner.send_signal(signals[0])
         runner.send_signal(signal.SIGCONT)
-        wait_until(lambda: log_has(folder, "stopping"))
+        wait_until(lambda: count_in(f"{folder}/log", "stopping") > 0, runner, pause=0.001)
         if signals[1:]:
             time.sleep(2)  # This lets each check of the last batch note its start.
             runner.send_signal(signals[1])
@@ -51,10 +38,10 @@ def stop_early(folder, signals):
     started = os.path.getsize(f"{folder}/starts")
     print(f"{before} checks started before the signal, and {started - before} after it")
     assert runner.returncode == 0 and started <= before + 16
-    return started, [int(word) for word in table.split()[10:13]]
+    return started, counts(table)[0]
 
 
-started, counts = stop_early("term", [signal.SIGTERM])
-assert counts == [started, 0, 0], counts
-started, counts = stop_early("twice", [signal.SIGINT, signal.SIGINT])
-assert counts == [0, started, 0], counts
+started, events = stop_early("term", [signal.SIGTERM])
+assert events == [started, 0, 0], events
+started, events = stop_early("twice", [signal.SIGINT, signal.SIGINT])
+assert events == [0, started, 0], events

@@ -2,11 +2,12 @@
 # One signal has to be enough to end the runner, whichever of its streams nobody reads, and however
 # the run ends.
 import itertools
-import json
 import os
 import subprocess
 import time
 from concurrent.futures import ThreadPoolExecutor
+
+from helpers import PROGRAM, shell_check, site, wait_until, write_plan
 
 
 # Returns the end to write to. The other stays open.
@@ -21,32 +22,23 @@ def full_pipe():
         return end
 
 
-def wait_until(is_ready):
-    deadline = time.monotonic() + 45
-    while not is_ready():
-        assert time.monotonic() < deadline
-        time.sleep(0.1)
-
-
 def try_case(stalled, is_mid_run, does_save_fail):
     folder = f"{stalled}-{is_mid_run}-{does_save_fail}"
     os.mkdir(folder)
     line = f"touch began; until [ -e go ]; do sleep 0.1; done; {'mv data moved;' * does_save_fail} touch ended"
-    check = {"command": ["sh", "-c", line], "interval": "1h", "timeout": "60s"}
-    with open(f"{folder}/plan.json", "w") as plan:
-        json.dump({"groups": {"site": {"objective": 50, "checks": {"c": check}}}}, plan)
+    write_plan(site({"c": shell_check(line, "1h", "60s")}), f"{folder}/plan.json")
 
     pipe = full_pipe()
     runner = subprocess.Popen(
-        [os.environ["PROGRAM"], "run", "plan.json", "--data", "data", "--rounds", "1"], cwd=folder,
+        [PROGRAM, "run", "plan.json", "--data", "data", "--rounds", "1"], cwd=folder,
         stdout=subprocess.PIPE if stalled == "log" else pipe,
         stderr=subprocess.PIPE if stalled == "table" else pipe)
     try:
-        wait_until(lambda: os.path.exists(f"{folder}/began"))
+        wait_until(lambda: os.path.exists(f"{folder}/began"), runner, timeout=45)
         if is_mid_run:
             runner.terminate()
         open(f"{folder}/go", "w").close()
-        wait_until(lambda: os.path.exists(f"{folder}/ended"))
+        wait_until(lambda: os.path.exists(f"{folder}/ended"), runner, timeout=45)
         if not is_mid_run:
             time.sleep(1)
             runner.terminate()

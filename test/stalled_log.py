@@ -1,47 +1,36 @@
 #!/usr/bin/env python3
 # Runs checks while nobody reads the log, which a simulated machine can't do.
-import json
 import os
 import signal
 import socket
 import subprocess
-import time
 
-
-def check(line, timeout):
-    return {"command": ["sh", "-c", line], "interval": "1s", "timeout": timeout}
+from helpers import PROGRAM, counts, shell_check, wait_until, write_plan
 
 
 # The noisy checks' lines overfill a pipe in the first round, and a socket too.
-groups = {
-    "noisy": {f"c{n}": check("printf %0300d 0 >&2; exit 1", "60s") for n in range(300)},
-    "healthy": {f"c{n}": check("sleep 1", "60s") for n in range(20)},
-    "hung": {"c": check("sleep 10; touch overran", "2s")},
-}
+def groups_with(interval):
+    checks = {
+        "noisy": {f"c{n}": shell_check("printf %0300d 0 >&2; exit 1", interval, "60s") for n in range(300)},
+        "healthy": {f"c{n}": shell_check("sleep 1", interval, "60s") for n in range(20)},
+        "hung": {"c": shell_check("sleep 10; touch overran", interval, "2s")},
+    }
+    return {name: {"objective": 50, "checks": checks[name]} for name in checks}
+
+
+write_plan(groups_with(interval="1s"))
 EXPECTED = [[0, 600, 0], [40, 0, 0], [0, 2, 0]]
-with open("plan.json", "w") as plan:
-    json.dump({"groups": {name: {"objective": 50, "checks": checks} for name, checks in groups.items()}}, plan)
 
 
 def command(verb, data, plan="plan.json"):
-    return [os.environ["PROGRAM"], verb, plan, "--data", data]
-
-
-# Each group's good, bad and running checks.
-def counts(table):
-    return [[int(word) for word in row.split()[2:5]] for row in table.splitlines()[1:]]
+    return [PROGRAM, verb, plan, "--data", data]
 
 
 def wait_for_report(runner, data, is_ready):
-    deadline = time.monotonic() + 45
-    while True:
-        table = subprocess.run(command("report", data), capture_output=True).stdout
-        if is_ready(counts(table)):
-            return
-        if time.monotonic() > deadline:
-            runner.kill()
-            raise AssertionError(f"{data}: the checks didn't end as expected: {table}")
-        time.sleep(0.2)
+    def report():
+        return subprocess.run(command("report", data), capture_output=True).stdout
+
+    wait_until(lambda: is_ready(counts(report())), runner, timeout=45, pause=0.2)
 
 
 # Returns the runner once every check has ended and been saved, with its log still unread.
@@ -91,8 +80,7 @@ runner.send_signal(signal.SIGTERM)
 expect_exit(runner)
 
 # One signal is enough if it comes mid-run too. An endless run of 1s rounds would need too many files.
-with open("plan.json") as plan, open("endless.json", "w") as endless:
-    endless.write(plan.read().replace('"interval": "1s"', '"interval": "2m"'))
+write_plan(groups_with(interval="2m"), "endless.json")
 runner = subprocess.Popen(command("run", "signaled", "endless.json"), stdout=subprocess.DEVNULL, stderr=subprocess.PIPE)
 wait_for_report(runner, "signaled", lambda groups: groups and groups[0][1] >= 300)
 runner.send_signal(signal.SIGTERM)

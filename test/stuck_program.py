@@ -2,12 +2,12 @@
 # Runs checks whose programs can't be loaded, as on a mount that has hung. A lease on a file plays
 # that mount: whoever opens the file waits for 45 s.
 import fcntl
-import json
 import os
 import random
 import signal
-import subprocess
 import sys
+
+from helpers import budget, write_plan
 
 signal.signal(signal.SIGIO, signal.SIG_IGN)  # This asks for the lease back.
 
@@ -33,16 +33,10 @@ def run_round(data, checks):
     groups = {
         f"g{n}": {"objective": 50, "checks": {"c": {"command": command, "interval": "1h", "timeout": timeout}}}
         for n, (command, timeout) in enumerate(checks)}
-    with open("plan.json", "w") as plan:
-        json.dump({"groups": groups}, plan)
-
-    def budget(verb, *options):
-        return subprocess.run(
-            [os.environ["PROGRAM"], verb, "plan.json", "--data", data, *options],
-            capture_output=True, text=True, check=True, timeout=60).stdout
-
-    budget("run", "--rounds", "1")
-    return [" ".join(row.split()[2:]) for row in budget("report", "--windows").splitlines()[1:]]
+    write_plan(groups)
+    budget("run", "--rounds", "1", data=data, timeout=60)
+    rows, _ = budget("report", "--windows", data=data, timeout=60)
+    return [" ".join(row[2:]) for row in rows]
 
 
 GOOD, FAILED, TIMED_OUT = "1 0 0 0 0", "0 1 0 0 0", "0 0 1 0 0"
