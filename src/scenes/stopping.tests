@@ -1,5 +1,5 @@
 // What a signal, and then a further Ctrl-C, does to the checks, their retries and the notices.
-import server/scenarios { set_disk_fault, start_command, wait }
+import server/scenarios { read_file, set_disk_fault, start_command, wait }
 import ./machine {
   logged_tries, play, press_ctrl_c_twice, rows, rows_of, run_rounds, runs_of, told, windows,
   with_plan,
@@ -134,5 +134,27 @@ test "a further Ctrl-C kills a notify and starts no more, and the next run sends
     _ = run_rounds(1)
     expect told()[1..]
       == ["web page firing 09:00:00 2.00x 2.00x -1", "api page firing 09:00:02 2.00x 2.00x -1"]
+  })
+}
+
+test "a signal that's seen as a notice is sent ends a waiting check without waiting for the notify" {
+  run_as_written()
+  groups = [
+    one_check("web", retries: 1, retry_after: "1h"),
+    one_check("api", alerts: [notifying("slow")]),
+  ]
+  with_plan(Plan { groups }, () => {
+    play("web", [1])
+    play("api", [1])
+    set_disk_fault(:slow(1s))
+    runner = start_command("run plan --data data --rounds 1")
+
+    // The signal comes after the exits have been recorded, as the notice's save ends.
+    while read_file("data/notices.json") is none { wait(100ms) }
+    expect told().is_empty()
+    runner.signal(:term)
+    set_disk_fault(:ok)
+    wait(3s)
+    expect told().size == 1 and windows() == ["web 09:00 0 1 0 0 0", "api 09:00 0 1 0 0 0"]
   })
 }
