@@ -4,7 +4,6 @@
 import exec { Exec }
 import io
 import net { Net }
-import sockets { SignalQueue }
 import system { LogLevel, LogRecord }
 import tasks
 import ./inbox
@@ -75,16 +74,14 @@ pub fn write_during<R, E>(work: fn() -> R fails E) -> R fails E {
 }
 
 // Runs work that waits for a stream's reader, but for only 5 s once there has been a signal.
-pub fn wait_for_reader<E>(signals: SignalQueue, edit was_signaled: Bool, work: fn() fails E) {
-  tasks.cancel_when_with(edit was_signaled, work, (edit has_come) => {
-    if not has_come { has_come = inbox.next(signals) is not none }
+pub fn wait_for_reader<E>(work: fn() fails E) {
+  tasks.cancel_when(work, () => {
+    _ = inbox.wait_beyond(:not_asked)
     _ = tasks.sleep(5s)
   })
 }
 
 // Waits until the backlog has been written.
-pub fn drain(signals: SignalQueue, edit was_signaled: Bool) {
-  wait_for_reader(signals, edit was_signaled, () => {
-    _ = changed.wait_until(() => Backlog.first() is none)
-  })
+pub fn drain() {
+  wait_for_reader(() => { _ = changed.wait_until(() => Backlog.first() is none) })
 }

@@ -3,8 +3,7 @@
 // budget alerts PLAN --data FOLDER
 import cli
 import io
-import sockets { SignalQueue }
-import tasks
+import sockets
 import unix { Process }
 import ./alert { State }
 import ./backlog { Backlog }
@@ -86,86 +85,81 @@ fn open_file_limit() -> Int {
   if Process.resource_limit(:files) is :ok(limit, _) { limit } else { unix.unlimited }
 }
 
-fn run_checks(checks: Plan, options: Run) -> u8 {
-  commands = checks.check_count() + checks.notifying_alerts().size
-  overlaps = checks.overlaps(options.rounds)
+// Refuses a plan that needs too many files. Otherwise it runs, with a log that never makes it wait.
+fn run(plan: Plan, options: Run) -> u8 {
+  commands = plan.check_count() + plan.notifying_alerts().size
+  overlaps = plan.overlaps(options.rounds)
   room = Room.new(commands, overlaps, open_file_limit()) catch e {
     return io.report(2, "budget: {e}")
   }
 
   with Backlog = backlog.Lines.new(backlog.max_bytes) {
-    backlog.write_during(() => with Log = backlog.QueuedLog {} { run_plan(checks, room, options) })
+    backlog.write_during(() => with Log = backlog.QueuedLog {} {
+      run_in_folder(plan, room, options)
+    })
   }
 }
 
-fn run_plan(checks: Plan, room: Room, options: Run) -> u8 {
-  var saved = Store.open(options.data.path(), checks.window.duration)
-  saved.load_from(checks.horizon_with_alerts(Clock.now()))
+// Signals aren't caught until the folder is loaded, so one can still end a start that hangs.
+fn run_in_folder(plan: Plan, room: Room, options: Run) -> u8 {
+  var store = Store.open(options.data.path(), plan.window.duration)
+  store.load_from(plan.horizon_with_alerts(Clock.now()))
   sockets.receive_signals(
     [:int, :term, :hup],
-    signals => tasks.cancel_when(
-      () => run_and_print(checks, edit saved, room, options, signals),
-      () => inbox.listen(signals),
-    ),
+    signals => with inbox.Queue = inbox.Caught { signals } {
+      inbox.listen_during(() => {
+        ending = runner.run(plan, edit store, room, options.rounds)
+        print_ending(plan, edit store, ending)
+      })
+    },
   )
 }
 
-fn run_and_print(
-  checks: Plan,
-  edit saved: Store,
-  room: Room,
-  options: Run,
-  signals: SignalQueue,
-) -> u8 {
-  proved require saved.ledger.length == checks.window.duration
+// Writes out the log, and then the budgets if they were all saved. Returns the exit code.
+fn print_ending(plan: Plan, edit store: Store, ending: runner.Ending) -> u8 {
+  proved require store.ledger.length == plan.window.duration
 
-  ending = runner.run(checks, edit saved, room, options.rounds, signals)
-  var was_signaled = ending.was_signaled
-  backlog.drain(signals, edit was_signaled)
-  if not ending.is_saved { return 1 }
+  backlog.drain()
+  if ending is :folder_failed { return 1 }
 
-  backlog.wait_for_reader(
-    signals,
-    edit was_signaled,
-    () => print_budgets(checks, edit saved),
-  ) catch e {
+  backlog.wait_for_reader(() => print_budgets(plan, edit store)) catch e {
     Log.line("budget: {e}")
-    backlog.drain(signals, edit was_signaled)
+    backlog.drain()
     return 1
   }
 
   0
 }
 
-fn print_budgets(checks: Plan, edit saved: Store) {
-  proved require saved.ledger.length == checks.window.duration
+fn print_budgets(plan: Plan, edit store: Store) {
+  proved require store.ledger.length == plan.window.duration
 
   now = Clock.now()
-  saved.load_from(checks.horizon(now))
-  io.write_stdout(report.budgets(checks, saved.ledger, now))
+  store.load_from(plan.horizon(now))
+  io.write_stdout(report.budgets(plan, store.ledger, now))
 }
 
-fn print_report(checks: Plan, options: Report) -> u8 {
+fn print_report(plan: Plan, options: Report) -> u8 {
   now = Clock.now()
-  ledger = store.read_ledger(options.data.path(), checks.window.duration, checks.horizon(now))
+  ledger = store.read_ledger(options.data.path(), plan.window.duration, plan.horizon(now))
   text = if options.windows {
-    report.windows(checks, ledger, now)
+    report.windows(plan, ledger, now)
   } else {
-    report.budgets(checks, ledger, now)
+    report.budgets(plan, ledger, now)
   }
 
   io.write_stdout(text)
   0
 }
 
-fn print_alerts(checks: Plan, options: Alerts) -> u8 {
+fn print_alerts(plan: Plan, options: Alerts) -> u8 {
   claim never uses files except [files.read, store.read_ledger]
   claim never uses launcher.start
 
   now = Clock.now()
   folder = options.data.path()
-  ledger = store.read_ledger(folder, checks.window.duration, checks.horizon_with_alerts(now))
-  (text, states) = report.alerts(checks, ledger, store.read_notices(folder), now)
+  ledger = store.read_ledger(folder, plan.window.duration, plan.horizon_with_alerts(now))
+  (text, states) = report.alerts(plan, ledger, store.read_notices(folder), now)
   io.write_stdout(text)
   exit_code_of(states)
 }
@@ -178,16 +172,16 @@ fn exit_code_of(states: [State]) -> u8 {
 }
 
 fn with_plan<E: Shown>(file: cli.File, work: fn(Plan) -> u8 fails E) -> u8 {
-  checks = plan.parse(io.read(file.path())) catch e { return io.report(2, "budget: bad plan: {e}") }
-  work(checks) catch e { io.report(1, "budget: {e}") }
+  parsed = plan.parse(io.read(file.path())) catch e { return io.report(2, "budget: bad plan: {e}") }
+  work(parsed) catch e { io.report(1, "budget: {e}") }
 }
 
 fn main() -> u8 {
   command = cli.read<Command>("budget") catch e { return cli.report(e) }
   match command {
-    :run(file, options) => with_plan(file, checks => run_checks(checks, options))
-    :report(file, options) => with_plan(file, checks => print_report(checks, options))
-    :alerts(file, options) => with_plan(file, checks => print_alerts(checks, options))
+    :run(file, options) => with_plan(file, plan => run(plan, options))
+    :report(file, options) => with_plan(file, plan => print_report(plan, options))
+    :alerts(file, options) => with_plan(file, plan => print_alerts(plan, options))
     :launch(words) => launcher.become(words)
   }
 }

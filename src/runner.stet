@@ -3,10 +3,8 @@
 import clock
 import exec
 import logging
-import sockets { SignalQueue }
 import tasks
-import unix
-import ./inbox
+import ./inbox { Stop }
 import ./ledger { Ledger }
 import ./notices { AlertName }
 import ./pager { Pager }
@@ -44,30 +42,24 @@ type Runner {
   began: MonotonicTime,
   pool: Pool,
   pager: Pager,
-  rounds_left: Int?,
   // The windows that have had a round since their last summary.
   open_windows: Set<Moment> = Set(),
-  is_stopping: Bool = false,
-  was_signaled: Bool = false,
-  is_abandoning: Bool = false,
+
+  // Each of these three can end the rounds, whatever the others are. Only `stop` also ends retries.
+  rounds_left: Int?,
   has_failed: Bool = false,
+  stop: Stop = :not_asked,  // This is as far as the runner has heeded the inbox.
 }
   claim every job in @jobs { job.is_in(@plan) }
 
-// `is_saved` is false if the data folder failed, which has been logged.
-pub data Ending { is_saved: Bool, was_signaled: Bool }
+// A failure of the data folder has already been logged.
+pub type Ending = all_saved | folder_failed
 
 // Runs the plan for that many rounds or until a signal, and then waits for the checks and the
 // `notify` commands that are running.
-pub fn run(
-  plan: Plan,
-  edit store: Store,
-  take room: Room,
-  rounds: Int?,
-  signals: SignalQueue,
-) -> Ending {
+pub fn run(plan: Plan, edit store: Store, take room: Room, rounds: Int?) -> Ending {
   proved require store.ledger.length == plan.window.duration
-  claim if result.is_saved { store.unsaved.is_empty() and not store.has_unsaved_notices }
+  claim if result is :all_saved { store.unsaved.is_empty() and not store.has_unsaved_notices }
 
   jobs = jobs_of(plan)
   schedule = Schedule.new(jobs.map(job => Interval(job.check.interval.duration)))
@@ -82,38 +74,46 @@ pub fn run(
   }
 
   loop {
-    if not runner.is_stopping { runner.start_round(edit store, signals) }
-    runner.start_retries(signals)
+    // A signal that's heeded partway through a pass ends the wait, so that every step acts on it.
+    stop_at_start = runner.stop
+    if runner.has_more_rounds() { runner.start_round(edit store) }
+    runner.start_retries()
     runner.record_exits(edit store)
     runner.judge_alerts(edit store)
-    runner.send_notices(store, signals)
+    runner.send_notices(store)
     runner.close_windows(edit store)
-    if runner.is_stopping and runner.pool.is_empty() { break }
-    if runner.wait(store.ledger, signals) is some(signal) { runner.handle(signal) }
+    if not runner.has_more_rounds() and runner.pool.is_empty() { break }
+    runner.heed(runner.wait(store.ledger, stop_at_start))
   }
 
   runner.summarize(edit store, runner.open_windows, Clock.now())
   runner.save(edit store)
 
-  Runner { pool, has_failed, was_signaled, .. } = take runner
+  Runner { pool, has_failed, .. } = take runner
   pool.close()
-  Ending { is_saved: not has_failed, was_signaled }
+  if has_failed { :folder_failed } else { :all_saved }
 }
 
-fn Runner.start_round(edit self, edit store: Store, signals: SignalQueue) {
+fn Runner.has_more_rounds(self) -> Bool {
+  @rounds_left != 0 and not @has_failed and not @is_signaled()
+}
+
+fn Runner.is_signaled(self) -> Bool { @stop is not :not_asked }
+
+fn Runner.start_round(edit self, edit store: Store) {
   // A round is counted, then saved, and only then started.
   claim before Store.begin(_, _, _) { Store.save never called }
-  claim before Runner.launch_round(_, _, _, _) { last Store.save returned _ }
+  claim before Runner.launch_round(_, _, _) { last Store.save returned _ }
 
   // It has the checks that are due, and all of them have a start time that the clock gave.
-  claim before Runner.launch_round(_, _, round, _) {
+  claim before Runner.launch_round(_, _, round) {
     last Schedule.take_due returned due
       and any Clock.now returned started { is_round(round, old @jobs, due, started) }
   }
 
   // Each is counted once, and only a signal takes any back from a round that was saved.
-  claim before Runner.launch_round(_, _, round, _) { Store.begin.calls.size == round.size }
-  claim if Runner.launch_round called and not @was_signaled { Store.withdraw never called }
+  claim before Runner.launch_round(_, _, round) { Store.begin.calls.size == round.size }
+  claim if Runner.launch_round called and not @is_signaled() { Store.withdraw never called }
 
   due = @schedule.take_due(clock.since(@began))
   if due.is_empty() { return }
@@ -129,24 +129,16 @@ fn Runner.start_round(edit self, edit store: Store, signals: SignalQueue) {
     return @give_up("{e}")
   }
 
-  @launch_round(edit store, take round, signals)
-  if @rounds_left is some(left) {
-    @rounds_left = left - 1
-    if left == 1 { @is_stopping = true }
-  }
+  @launch_round(edit store, take round)
+  if @rounds_left is some(left) { @rounds_left = left - 1 }
 }
 
 // Starts a round a batch at a time. After a signal the rest is withdrawn, and so gives no event.
-fn Runner.launch_round(
-  edit self,
-  edit store: Store,
-  take round: List<Launch>,
-  signals: SignalQueue,
-) {
+fn Runner.launch_round(edit self, edit store: Store, take round: List<Launch>) {
   proved require every launch in round { launch.tries == 0 }
-  claim if old @was_signaled { Pool.start never called }
-  claim before Pool.start(_, _) { last Runner.is_signaled returned false }
-  claim if not @was_signaled { Store.withdraw never called }
+  claim if old @is_signaled() { Pool.start never called }
+  claim before Pool.start(_, _) { last inbox.stop returned :not_asked }
+  claim if not @is_signaled() { Store.withdraw never called }
 
   // Each check is started just as it was counted.
   claim before Pool.start(_, batch) {
@@ -155,8 +147,11 @@ fn Runner.launch_round(
     }
   }
 
-  while not round.is_empty() and not @is_signaled(signals) {
-    invariant if old @was_signaled { @was_signaled and Pool.start never called }
+  while not round.is_empty() {
+    invariant if old @is_signaled() { @is_signaled() and Pool.start never called }
+
+    @heed_signals()
+    if @is_signaled() { break }
 
     rest = round.split_off(min(round.size, pool.batch_size))
     for launch in round {
@@ -199,23 +194,15 @@ fn count_round(edit store: Store, jobs: [Job], due: [Int], started: Moment) -> L
   round
 }
 
-fn Runner.start_retries(edit self, signals: SignalQueue) {
-  claim if old @was_signaled { Pool.start_retries never called }
-  claim before Pool.start_retries(_) { last Runner.is_signaled returned false }
-  claim if Runner.handle called { @was_signaled }
+fn Runner.start_retries(edit self) {
+  claim if old @is_signaled() { Pool.start_retries never called }
+  claim before Pool.start_retries(_) { last inbox.stop returned :not_asked }
+  claim @is_signaled() == (old @is_signaled() or has_seen_signal())
 
-  while @pool.time_to_retry() <= 0s and not @is_signaled(signals) { @pool.start_retries() }
-}
-
-// Whether there has been a signal. One may have come during a save or a launch, so ask before each
-// batch.
-fn Runner.is_signaled(edit self, signals: SignalQueue) -> Bool {
-  claim result == @was_signaled and (result or not old @was_signaled)
-  claim result == (old @was_signaled or inbox.next returned some(_))
-  claim inbox.next called
-
-  @handle_signals(signals)
-  @was_signaled
+  while @pool.time_to_retry() <= 0s and not @is_signaled() {
+    @heed_signals()
+    if not @is_signaled() { @pool.start_retries() }
+  }
 }
 
 // Loads the windows that count at this time, or else gives up and returns false. This only reads if
@@ -237,8 +224,8 @@ fn Runner.record_exits(edit self, edit store: Store) {
 
   // Only a signal makes a check's event from a failure that has a retry left, and it leaves no
   // check waiting.
-  claim before record(_, ended) { old @was_signaled or not ended.needs_retry() }
-  claim if old @was_signaled { not @pool.has_waiting() }
+  claim before record(_, ended) { old @is_signaled() or not ended.needs_retry() }
+  claim if old @is_signaled() { not @pool.has_waiting() }
 
   while @pool.next_ended() is some(ended) {
     log_try(ended)
@@ -246,7 +233,7 @@ fn Runner.record_exits(edit self, edit store: Store) {
   }
 
   // After a signal, the try that a waiting check has had is its last.
-  while @was_signaled and @pool.cancel_retry() is some(ended) { record(edit store, take ended) }
+  while @is_signaled() and @pool.cancel_retry() is some(ended) { record(edit store, take ended) }
   while @pool.next_sent() is some((name, result)) { record_delivery(edit store, name, result) }
   @save(edit store)
 }
@@ -310,18 +297,18 @@ fn Runner.judge_alerts(edit self, edit store: Store) {
 }
 
 // A notice is on the disk before it's sent, so a crash can't make the next runner contradict it.
-fn Runner.send_notices(edit self, store: Store, signals: SignalQueue) {
+fn Runner.send_notices(edit self, store: Store) {
   claim if Pager.send_due called {
-    store.unsaved.is_empty() and not store.has_unsaved_notices and not old @is_abandoning
+    store.unsaved.is_empty() and not store.has_unsaved_notices and old @stop is not :abandon
   }
 
-  claim if store.is_saved() and not @is_abandoning { not @pager.has_due() }
+  claim if store.is_saved() and @stop is not :abandon { not @pager.has_due() }
 
   while store.is_saved() and @pager.has_due() {
-    invariant if old @is_abandoning { @is_abandoning }
+    invariant if old @stop is :abandon { @stop is :abandon }
 
-    @handle_signals(signals)
-    if @is_abandoning { return }
+    @heed_signals()
+    if @stop is :abandon { return }
     @pager.send_due(edit @pool)
   }
 }
@@ -333,7 +320,6 @@ fn Runner.give_up(edit self, reason: LogLine) {
   }
 
   @has_failed = true
-  @is_stopping = true
 }
 
 // Summarizes each window that's over and whose checks have all ended.
@@ -371,37 +357,45 @@ fn time_to_close(ledger: Ledger, window: Moment, now: Moment) -> Duration {
   if ledger.has_running(window) { forever } else { ledger.length - (now - window) }
 }
 
-// Waits for an exit, a signal, the next round or retry, or the end of a window.
-fn Runner.wait(edit self, ledger: Ledger, signals: SignalQueue) -> unix.SignalKind? {
-  // A signal that came while notices were being sent has yet to end the waiting checks.
-  if @was_signaled and @pool.has_waiting() { return none }
+// Waits for an exit, the next round or retry, the end of a window, or a stop that goes further than
+// `seen`. Returns the stop that's asked for by then.
+fn Runner.wait(edit self, ledger: Ledger, seen: Stop) -> Stop {
+  var time = @pool.time_to_retry()
+  if @has_more_rounds() {
+    time = min(time, @schedule.next_round() - clock.since(@began))
+  }
 
-  var time = if @is_stopping { forever } else { @schedule.next_round() - clock.since(@began) }
-  time = min(time, @pool.time_to_retry())
   for window in @open_windows { time = min(time, time_to_close(ledger, window, Clock.now())) }
-  (_, signal) = tasks.race(() => @pool.wait_for_exit(), () => inbox.next(signals, max(time, 0s)))
-  signal
+  (_, asked) = tasks.race(() => @pool.wait_for_exit(), () => inbox.wait_beyond(seen, max(time, 0s)))
+  asked
 }
 
-fn Runner.handle_signals(edit self, signals: SignalQueue) {
-  claim @was_signaled == (old @was_signaled or inbox.next returned some(_))
+spec fn has_seen_signal() -> Bool { inbox.stop returned :finish | :abandon }
 
-  while inbox.next(signals, 0s) is some(signal) { @handle(signal) }
+// A signal may have come during a save or a batch, so call this before each batch.
+fn Runner.heed_signals(edit self) {
+  claim last inbox.stop returned asked
+    and (@stop is :abandon) == (old @stop is :abandon or asked is :abandon)
+  claim @is_signaled() == (old @is_signaled() or has_seen_signal())
+
+  @heed(inbox.stop())
 }
 
-// Abandoning checks spends budget, so it takes a further Ctrl-C. A repeat of SIGTERM or SIGHUP
-// isn't enough, since a supervisor or a closing terminal may send those twice.
-fn Runner.handle(edit self, signal: unix.SignalKind) {
-  @is_stopping = true
-  if not @was_signaled {
-    @was_signaled = true
+// Logs that the runner is stopping, and kills the running commands if it's asked to abandon them.
+fn Runner.heed(edit self, asked: Stop) {
+  claim @is_signaled() == (old @is_signaled() or asked is not :not_asked)
+  claim (@stop is :abandon) == (old @stop is :abandon or asked is :abandon)
+  claim if asked is not :abandon { Pool.abandon_all never called }
+
+  if not asked.goes_beyond(@stop) { return }
+  if not @is_signaled() {
     logging.log(:info, "stopping once the running checks end; Ctrl-C abandons them", numbers: [
       ("running", @pool.size()),
     ])
-  } else if signal is :int {
-    @is_abandoning = true
-    @pool.abandon_all()
   }
+
+  if asked is :abandon { @pool.abandon_all() }
+  @stop = asked
 }
 
 fn log_if_bad(command: LogLine, result: exec.RunResult, take about: List<(LogLine, LogLine)>) {
