@@ -26,6 +26,15 @@ pub fn Tally.abandon_running(edit self) {
   @running = 0
 }
 
+// One window's tallies, by group.
+pub type Tallies = Map<Text, Tally>
+
+pub fn has_running(tallies: Tallies) -> Bool {
+  claim result == any _, tally in tallies { tally.running > 0 }
+
+  tallies.any((_, tally) => tally.running > 0)
+}
+
 // One group's tallies, by the start of their window.
 pub type Windows = Map<Moment, Tally>
 
@@ -157,12 +166,12 @@ pub fn Ledger.withdraw(edit self, take attempt: Attempt) {
 }
 
 // Whether these are the ledger's tallies in this window. A group that's left out has no checks.
-pub spec fn Ledger.has_tallies(self, window: Moment, tallies: Map<Text, Tally>) -> Bool {
+pub spec fn Ledger.has_tallies(self, window: Moment, tallies: Tallies) -> Bool {
   every group: Text { @tally(group, window) == (tallies.get(group) else Tally {}) }
 }
 
 // Returns the tally of each group that has one in this window.
-pub fn Ledger.tallies_in(self, window: Moment) -> Map<Text, Tally> {
+pub fn Ledger.tallies_in(self, window: Moment) -> Tallies {
   claim @has_tallies(window, result)
 
   var tallies = Map<Text, Tally>()
@@ -171,10 +180,6 @@ pub fn Ledger.tallies_in(self, window: Moment) -> Map<Text, Tally> {
   }
 
   tallies
-}
-
-pub fn Ledger.has_running(self, window: Moment) -> Bool {
-  @tallies_in(window).any((_, tally) => tally.running > 0)
 }
 
 // Notes that every saved window from `from` on has been set.

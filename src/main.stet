@@ -7,9 +7,11 @@ import sockets
 import unix { Process }
 import ./alert { State }
 import ./backlog { Backlog }
+import ./data_folder
 import ./inbox
 import ./launcher
 import ./ledger
+import ./pager
 import ./plan { Plan, Words }
 import ./pool
 import ./presence
@@ -17,7 +19,6 @@ import ./report
 import ./room { Room }
 import ./runner
 import ./store { Store }
-import ./pager
 
 // Runs synthetic checks, and keeps each group's error budget.
 type Command =
@@ -55,14 +56,14 @@ claim never uses files except [
   Store.open,
   presence.is_alive,
   presence.Presence.renew,
-  store.write_window,
-  store.write_notices,
+  data_folder.write_window,
+  data_folder.write_notices,
   launcher.start,
   launcher.become,
 ]
 
-claim never uses store.write_window except [Store.save]
-claim never uses store.write_notices except [Store.save]
+claim never uses data_folder.write_window except [Store.save]
+claim never uses data_folder.write_notices except [Store.save]
 claim never uses ledger.Ledger.mark_loaded except [Store.load_from]
 
 // The runner's claims cover every way that a check is counted, started or ended.
@@ -159,7 +160,7 @@ fn print_alerts(plan: Plan, options: Alerts) -> u8 {
   now = Clock.now()
   folder = options.data.path()
   ledger = store.read_ledger(folder, plan.window.duration, plan.horizon_with_alerts(now))
-  (text, states) = report.alerts(plan, ledger, store.read_notices(folder), now)
+  (text, states) = report.alerts(plan, ledger, data_folder.read_notices(folder), now)
   io.write_stdout(text)
   exit_code_of(states)
 }

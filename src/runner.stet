@@ -5,7 +5,7 @@ import exec
 import logging
 import tasks
 import ./inbox { Stop }
-import ./ledger { Ledger }
+import ./ledger { Ledger, has_running }
 import ./notices { AlertName }
 import ./pager { Pager }
 import ./plan { Check, Plan }
@@ -354,7 +354,7 @@ fn Runner.summarize(edit self, edit store: Store, windows: Set<Moment>, now: Mom
 
 // While a window has a running check, only an exit can close it.
 fn time_to_close(ledger: Ledger, window: Moment, now: Moment) -> Duration {
-  if ledger.has_running(window) { forever } else { ledger.length - (now - window) }
+  if has_running(ledger.tallies_in(window)) { forever } else { ledger.length - (now - window) }
 }
 
 // Waits for an exit, the next round or retry, the end of a window, or a stop that goes further than

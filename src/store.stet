@@ -1,106 +1,17 @@
-// Keeps the ledger in a folder, with one file for each window. A check's start and its end change
-// the same file, which is replaced whole. So after a crash, each check is either running or one
-// event. The alerts' last notices share one more file. Once checks may be running, each call on a
-// file is made `without_blocking`, so that a disk that hangs doesn't stop them from being timed.
-import cores
+// Keeps the ledger in the data folder. A check's start and its end change the same file, which is
+// replaced whole. So after a crash, each check is either running or one event.
 import io
-import json { Json }
 import logging
-import time
-import ./ledger { Attempt, Ledger, Outcome, Tally, WindowLength }
+import ./data_folder { Problem, SavedWindow }
+import ./ledger { Attempt, Ledger, Outcome, Tally, WindowLength, has_running }
 import ./notices { AlertName, Notice, Notices }
 import ./presence { Presence }
-
-// `runner` is the id of the runner whose checks are running, if any are.
-data SavedWindow { length: time.Seconds, groups: Map<Text, Tally>, runner: Text? = none }
-
-SavedWindow is Json { is_saved = true }
-
-fn has_running(groups: Map<Text, Tally>) -> Bool { groups.any((_, tally) => tally.running > 0) }
-
-const notices_file = "notices.json"
-
-pub type Problem =
-  | in_use
-  | replaced
-  | damaged(file: Text, reason: json.Error)
-  | damaged_notices(json.Error)
-  | other_length(Duration)
-
-pub Problem is Shown {
-  fn text(self) -> LogLine {
-    match self {
-      :in_use => "another runner is using the data folder"
-      :replaced => "the data folder isn't the one that this runner locked"
-      :damaged(file, reason) => "the window {file} is damaged: {reason}"
-      :damaged_notices(reason) => "{notices_file} is damaged: {reason}"
-      :other_length(length) => "the data folder has windows of {length}, unlike the plan"
-    }
-  }
-}
-
-fn file_name(window: Moment) -> Text { "{time.Timestamp.of(window)}.json" }
-
-fn window_path(folder: Path, window: Moment) -> Path { "{folder}/{file_name(window)}" }
-
-// Returns the windows that have a file, and ignores any other name.
-fn list_windows(folder: Path) -> List<Moment> {
-  cores.without_blocking(() => io.list_names("{folder}/")).filter_map(name => {
-    window = try time.parse(try name.strip_suffix(".json"))
-    if file_name(window) == name { window } else { none }
-  })
-}
-
-fn read_window(folder: Path, window: Moment, length: WindowLength) -> SavedWindow {
-  claim if succeeds {
-    any io.read(path, _) returned contents {
-      path == window_path(folder, window)
-        and json.decode_strict<SavedWindow>(contents) returns saved
-        and saved.length == length
-        and identical(saved, result)
-    }
-  }
-
-  contents = cores.without_blocking(() => io.read(window_path(folder, window)))
-  saved = json.decode_strict<SavedWindow>(contents) catch e {
-    fail Problem.damaged(file_name(window), e)
-  }
-
-  if saved.length != length { fail Problem.other_length(saved.length) }
-  saved
-}
-
-// A window that began before `from` isn't loaded, so one of another length mustn't reach past it.
-// Windows don't overlap, so only the latest could.
-fn refuse_overhang(folder: Path, windows: [Moment], from: Moment, length: WindowLength) {
-  latest = windows.filter(window => window < from).max() else return
-  _ = read_window(folder, latest, length) catch e {
-    match e {
-      Problem(:other_length(saved)) if latest + saved > from => fail e
-      // The operator needn't mend an old window, and may be deleting it.
-      Problem(_) | io.Error { reason: :missing, .. } => {}
-      else => fail e
-    }
-  }
-}
-
-fn write_window(folder: Path, window: Moment, saved: SavedWindow) {
-  claim before io.save(path, contents, is_durable) {
-    path == window_path(folder, window)
-      and contents == (json.encode(saved) + "\n").bytes
-      and is_durable
-  }
-
-  claim if succeeds { io.save returned _ }
-
-  cores.without_blocking(() => io.save(window_path(folder, window), json.encode(saved) + "\n"))
-}
 
 // Reads a window that a runner may be changing, and says whether its running checks are a dead
 // one's.
 fn read_beside_runner(folder: Path, window: Moment, length: WindowLength) -> (SavedWindow, Bool) {
   claim if succeeds {
-    last read_window returned saved and identical(saved, result.0)
+    last data_folder.read_window returned saved and identical(saved, result.0)
   }
 
   // That goes by the runner that saved them, and not by whichever has the folder now.
@@ -108,10 +19,10 @@ fn read_beside_runner(folder: Path, window: Moment, length: WindowLength) -> (Sa
     last presence.is_alive(folder, result.0.runner) returned is_alive and result.1 == not is_alive
   }
 
-  var saved = read_window(folder, window, length)
+  var saved = data_folder.read_window(folder, window, length)
   while has_running(saved.groups) and not presence.is_alive(folder, saved.runner) {
     // That runner may have ended its checks since the file was read, or another may have saved it.
-    latest = read_window(folder, window, length)
+    latest = data_folder.read_window(folder, window, length)
     if latest.runner == saved.runner { return (latest, true) }
     saved = latest
   }
@@ -128,12 +39,12 @@ fn load_window(
   window: Moment,
   is_runner: Bool,
 ) -> Map<Text, Tally> {
-  claim before read_window(path, start, length) {
+  claim before data_folder.read_window(path, start, length) {
     path == folder and start == window and length == old ledger.length
   }
 
   claim if succeeds {
-    last read_window returned saved and identical(saved.groups, result)
+    last data_folder.read_window returned saved and identical(saved.groups, result)
   }
 
   claim if succeeds {
@@ -147,7 +58,7 @@ fn load_window(
   }
 
   (saved, is_dead) = if is_runner {
-    (read_window(folder, window, ledger.length), true)
+    (data_folder.read_window(folder, window, ledger.length), true)
   } else {
     read_beside_runner(folder, window, ledger.length)
   }
@@ -172,7 +83,7 @@ spec fn is_loaded_as(saved: Tally, loaded: Tally, is_dead: Bool) -> Bool {
 
 // Whether `load_window` has read each window from `from` on, and before `until`, that has a file.
 spec fn has_read_all(from: Moment, until: Moment?) -> Bool {
-  last list_windows returned windows and every window in windows {
+  last data_folder.list_windows returned windows and every window in windows {
     window < from
       or (until is some(end) and window >= end)
       or load_window(_, _, window, _) returned _
@@ -189,8 +100,8 @@ pub fn read_ledger(folder: Path, length: WindowLength, from: Moment) -> Ledger {
   // A runner may have been killed during a save, and a power cut mustn't undo what's reported.
   io.sync(folder)
 
-  windows = list_windows(folder)
-  refuse_overhang(folder, windows, from, length)
+  windows = data_folder.list_windows(folder)
+  data_folder.refuse_overhang(folder, windows, from, length)
   var ledger = Ledger.new(length, from)
   for window in windows {
     if window >= from {
@@ -199,35 +110,6 @@ pub fn read_ledger(folder: Path, length: WindowLength, from: Moment) -> Ledger {
   }
 
   ledger
-}
-
-fn notices_path(folder: Path) -> Path { "{folder}/{notices_file}" }
-
-// A folder has no such file until its first notice.
-pub fn read_notices(folder: Path) -> Notices {
-  claim if succeeds and io.read returned _ {
-    any io.read(path, _) returned contents {
-      path == notices_path(folder)
-        and json.decode_strict<Notices>(contents) returns saved
-        and identical(saved, result)
-    }
-  }
-
-  contents = io.read(notices_path(folder)) catch io.Error { reason: :missing, .. } {
-    return Notices.new()
-  }
-
-  json.decode_strict<Notices>(contents) catch e { fail Problem.damaged_notices(e) }
-}
-
-fn write_notices(folder: Path, saved: Notices) {
-  claim before io.save(path, contents, is_durable) {
-    path == notices_path(folder) and contents == (json.encode(saved) + "\n").bytes and is_durable
-  }
-
-  claim if succeeds { io.save returned _ }
-
-  cores.without_blocking(() => io.save(notices_path(folder), json.encode(saved) + "\n"))
 }
 
 // The folder as its one runner has it.
@@ -252,7 +134,7 @@ pub type Store {
   // It stays marked until it has been written.
   claim every method {
     every window in old @unsaved {
-      @unsaved.has(window) or write_window(_, window, _) returned _
+      @unsaved.has(window) or data_folder.write_window(_, window, _) returned _
     }
   }
 
@@ -260,7 +142,7 @@ pub type Store {
   claim every method {
     @has_unsaved_notices
       or (identical(@notices, old @notices)
-        and (not old @has_unsaved_notices or write_notices returned _))
+        and (not old @has_unsaved_notices or data_folder.write_notices returned _))
   }
 
   // They're only ever changed by their own rules.
@@ -279,7 +161,7 @@ pub fn Store.open(folder: Path, length: WindowLength) -> Store {
   }
 
   claim if succeeds {
-    last read_notices returned saved and identical(saved, result.notices)
+    last data_folder.read_notices returned saved and identical(saved, result.notices)
   }
 
   io.make_folders(folder)
@@ -294,7 +176,7 @@ pub fn Store.open(folder: Path, length: WindowLength) -> Store {
     folder,
     alone,
     presence: Presence.announce(folder),
-    notices: read_notices(folder),
+    notices: data_folder.read_notices(folder),
   }
 }
 
@@ -316,8 +198,8 @@ pub fn Store.load_from(edit self, from: Moment) {
   }
 
   if @ledger.loaded_from <= from { return }
-  windows = list_windows(@folder)
-  refuse_overhang(@folder, windows, from, @ledger.length)
+  windows = data_folder.list_windows(@folder)
+  data_folder.refuse_overhang(@folder, windows, from, @ledger.length)
   for window in windows {
     if from <= window < @ledger.loaded_from { @load(window) }
   }
@@ -391,11 +273,11 @@ pub fn Store.is_saved(self) -> Bool { @unsaved.is_empty() and not @has_unsaved_n
 pub fn Store.save(edit self) {
   claim if succeeds { @unsaved.is_empty() and not @has_unsaved_notices }
   claim identical(@ledger, old @ledger) and identical(@notices, old @notices)
-  claim before write_notices(folder, saved) {
+  claim before data_folder.write_notices(folder, saved) {
     folder == old @folder and identical(saved, old @notices)
   }
 
-  claim before write_window(folder, window, saved) {
+  claim before data_folder.write_window(folder, window, saved) {
     folder == old @folder
       and saved.length == old @ledger.length
       and (old @ledger).has_tallies(window, saved.groups)
@@ -406,14 +288,19 @@ pub fn Store.save(edit self) {
     if not @presence.renew(@folder) { fail Problem.replaced }
     groups = @ledger.tallies_in(window)
     runner: Text? = if has_running(groups) { @presence.id } else { none }
-    write_window(@folder, window, SavedWindow { length: @ledger.length, groups, runner })
+    data_folder.write_window(@folder, window, SavedWindow {
+      length: @ledger.length,
+      groups,
+      runner,
+    })
+
     @unsaved.swap_remove(window)
   }
 
   // These come last, so that trouble with their file can't cost a check its event.
   if @has_unsaved_notices {
     if not @presence.renew(@folder) { fail Problem.replaced }
-    write_notices(@folder, @notices)
+    data_folder.write_notices(@folder, @notices)
     @has_unsaved_notices = false
   }
 }

@@ -1,5 +1,6 @@
 import clock { FakeRandom }
 import system { Disks, FakeDisk, FakeLog }
+import ./data_folder { read_notices }
 
 with Fs, Disk, Disks, FileInfo, FileControl = FakeDisk.new(),
   Random = FakeRandom.new(),
