@@ -39,7 +39,7 @@ fn file_name(window: Moment) -> Text { "{time.Timestamp.of(window)}.json" }
 fn window_path(folder: Path, window: Moment) -> Path { "{folder}/{file_name(window)}" }
 
 // Returns the windows that have a file, and ignores any other name.
-pub fn list_windows(folder: Path) -> List<Moment> {
+fn list_windows(folder: Path) -> List<Moment> {
   cores.without_blocking(() => io.list_names("{folder}/")).filter_map(name => {
     window = try time.parse(try name.strip_suffix(".json"))
     if file_name(window) == name { window } else { none }
@@ -67,7 +67,7 @@ pub fn read_window(folder: Path, window: Moment, length: WindowLength) -> SavedW
 
 // A window that began before `from` isn't loaded, so one of another length mustn't reach past it.
 // Windows don't overlap, so only the latest could.
-pub fn refuse_overhang(folder: Path, windows: [Moment], from: Moment, length: WindowLength) {
+fn refuse_overhang(folder: Path, windows: [Moment], from: Moment, length: WindowLength) {
   latest = windows.filter(window => window < from).max() else return
   _ = read_window(folder, latest, length) catch e {
     match e {
@@ -77,6 +77,18 @@ pub fn refuse_overhang(folder: Path, windows: [Moment], from: Moment, length: Wi
       else => fail e
     }
   }
+}
+
+// Returns the windows to load, for figures that reach back to `from`.
+pub fn windows_from(folder: Path, from: Moment, length: WindowLength) -> List<Moment> {
+  claim if succeeds {
+    last list_windows(folder) returned listed
+      and every window in listed { window < from or result.has(window) }
+  }
+
+  windows = list_windows(folder)
+  refuse_overhang(folder, windows, from, length)
+  windows.filter(window => window >= from)
 }
 
 pub fn write_window(folder: Path, window: Moment, saved: SavedWindow) {

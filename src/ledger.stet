@@ -19,7 +19,7 @@ pub Tally is Json
 pub fn Tally.bad(self) -> Int { Int(@failed) + @timed_out + @abandoned }
 
 // Makes one bad event of each check that a dead runner left running.
-pub fn Tally.abandon_running(edit self) {
+fn Tally.abandon_running(edit self) {
   claim @running == 0 and @good == old @good and @bad() == old @bad() + old @running
 
   @abandoned += @running
@@ -82,6 +82,48 @@ pub fn Ledger.set(edit self, group: Str, window: Moment, tally: Tally) {
 
   edit windows = @groups.get_or_insert(group, Map())
   windows[window] = tally
+}
+
+// What the checks that a file has as running count as. They're `abandoned` if their runner is dead.
+pub type Unfinished = running | abandoned
+
+spec fn is_loaded_as(saved: Tally, loaded: Tally, unfinished: Unfinished) -> Bool {
+  if unfinished is :running { return loaded == saved }
+  loaded.running == 0 and loaded.good == saved.good and loaded.bad() == saved.bad() + saved.running
+}
+
+// Whether this window has each group's counts from a file.
+pub spec fn Ledger.has_loaded(
+  self,
+  window: Moment,
+  saved: Tallies,
+  unfinished: Unfinished,
+) -> Bool {
+  every group, tally in saved { is_loaded_as(tally, @tally(group, window), unfinished) }
+}
+
+// Whether two ledgers agree on everything outside one window.
+pub spec fn Ledger.differs_only_in(self, other: Ledger, window: Moment) -> Bool {
+  @length == other.length
+    and @loaded_from == other.loaded_from
+    and every group: Text, start: Moment {
+      start == window or @tally(group, start) == other.tally(group, start)
+    }
+}
+
+// Takes a window's tallies from its file.
+pub fn Ledger.load(edit self, window: Moment, saved: Tallies, unfinished: Unfinished) {
+  claim @has_loaded(window, saved, unfinished) and @differs_only_in(old self, window)
+
+  for group, found in saved {
+    invariant every name, was in saved {
+      _rest.has(name) or is_loaded_as(was, @tally(name, window), unfinished)
+    }
+
+    var tally = copy found
+    if unfinished is :abandoned { tally.abandon_running() }
+    @set(group, window, tally)
+  }
 }
 
 // Whether all that has changed is this group's running checks in the window of `started`.

@@ -15,6 +15,7 @@ import ./pager
 import ./plan { Plan, Words }
 import ./pool
 import ./presence
+import ./reader
 import ./report
 import ./room { Room }
 import ./runner
@@ -52,7 +53,7 @@ Alerts is cli.Cli { data as "--data FOLDER" }
 // loaded.
 claim never uses files except [
   files.read,
-  store.read_ledger,
+  reader.read_ledger,
   Store.open,
   presence.is_alive,
   presence.Presence.renew,
@@ -142,7 +143,7 @@ fn print_budgets(plan: Plan, edit store: Store) {
 
 fn print_report(plan: Plan, options: Report) -> u8 {
   now = Clock.now()
-  ledger = store.read_ledger(options.data.path(), plan.window.duration, plan.horizon(now))
+  ledger = reader.read_ledger(options.data.path(), plan.window.duration, plan.horizon(now))
   text = if options.windows {
     report.windows(plan, ledger, now)
   } else {
@@ -154,12 +155,12 @@ fn print_report(plan: Plan, options: Report) -> u8 {
 }
 
 fn print_alerts(plan: Plan, options: Alerts) -> u8 {
-  claim never uses files except [files.read, store.read_ledger]
+  claim never uses files except [files.read, reader.read_ledger]
   claim never uses launcher.start
 
   now = Clock.now()
   folder = options.data.path()
-  ledger = store.read_ledger(folder, plan.window.duration, plan.horizon_with_alerts(now))
+  ledger = reader.read_ledger(folder, plan.window.duration, plan.horizon_with_alerts(now))
   (text, states) = report.alerts(plan, ledger, data_folder.read_notices(folder), now)
   io.write_stdout(text)
   exit_code_of(states)

@@ -1,6 +1,7 @@
 import clock { FakeRandom }
 import system { Disks, FakeDisk, FakeLog }
-import ./data_folder { read_notices }
+import ./ledger { Tally }
+import ./reader { read_ledger }
 
 with Fs, Disk, Disks, FileInfo, FileControl = FakeDisk.new(),
   Random = FakeRandom.new(),
