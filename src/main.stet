@@ -54,7 +54,7 @@ Alerts is cli.Cli { data as "--data FOLDER" }
 claim never uses files except [
   files.read,
   reader.read_ledger,
-  Store.open,
+  presence.Presence.acquire,
   presence.is_alive,
   presence.Presence.renew,
   data_folder.write_window,

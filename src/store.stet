@@ -13,7 +13,6 @@ import ./presence { Presence }
 pub type Store {
   pub readonly ledger: Ledger,
   folder: Path,
-  alone: io.Lock,
   presence: Presence,
   pub readonly unsaved: Set<Moment> = Set(),
   pub readonly notices: Notices,
@@ -49,7 +48,9 @@ pub type Store {
     }
   }
 
-const end_of_time = Moment.epoch() + (1 << 59) * 1us
+// A Moment's range ends 2^59 microseconds after 1970. A new store counts as loaded from there on,
+// so that every window has yet to be read, whatever the clock says.
+const last_moment = Moment.epoch() + (1 << 59) * 1us
 
 pub fn Store.open(folder: Path, length: WindowLength) -> Store {
   // No window passes for loaded until it has been read.
@@ -61,20 +62,8 @@ pub fn Store.open(folder: Path, length: WindowLength) -> Store {
     last read_notices returned saved and identical(saved, result.notices)
   }
 
-  io.make_folders(folder)
-
-  // This turns another runner away. No reader touches it.
-  alone = io.lock("{folder}/runner.lock", 0s) catch io.Error { reason: :busy, .. } {
-    fail Problem.in_use
-  }
-
-  Store {
-    ledger: Ledger.new(length, end_of_time),
-    folder,
-    alone,
-    presence: Presence.announce(folder),
-    notices: read_notices(folder),
-  }
+  presence = Presence.acquire(folder)
+  Store { ledger: Ledger.new(length, last_moment), folder, presence, notices: read_notices(folder) }
 }
 
 // Reads the windows from `from` on that aren't in memory yet.

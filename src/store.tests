@@ -1,4 +1,5 @@
 import clock { FakeRandom }
+import io
 import system { Disks, FakeDisk, FakeLog }
 import ./ledger { Tally }
 import ./reader { read_ledger }
