@@ -2,17 +2,21 @@
 // can hang, as on a dead mount, and a process can't be timed until it has started. So the runner
 // starts a copy of itself, which then becomes the check's program, under the check's timeout.
 import exec
+import ./plan { Words }
 
 // This is the running program, even if its file has since been replaced.
 pub const own_program = "/proc/self/exe"
 
+// What to run for a check's try, or for a `notify`.
+pub data Command { words: Words, timeout: Duration, variables: List<exec.Variable> = [] }
+
 // In a tree, whatever a check starts is killed with it, even if the runner itself is killed.
-pub fn start(command: [Text], variables: [exec.Variable]) -> exec.StartResult {
+pub fn start(command: Command) -> exec.StartResult {
   var arguments: List<Text> = ["launch", "--"]
-  arguments.extend(command)
+  arguments.extend(command.words)
   exec.start(exec.any_program(own_program, arguments), exec.Start {
     error: :pipe,
-    env: variables,
+    env: command.variables,
     group: :tree(0s),
   })
 }

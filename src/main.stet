@@ -89,9 +89,7 @@ fn open_file_limit() -> Int {
 
 // Refuses a plan that needs too many files. Otherwise it runs, with a log that never makes it wait.
 fn run(plan: Plan, options: Run) -> u8 {
-  commands = plan.check_count() + plan.notifying_alerts().size
-  overlaps = plan.overlaps(options.rounds)
-  room = Room.new(commands, overlaps, open_file_limit()) catch e {
+  room = Room.for_plan(plan, options.rounds, open_file_limit()) catch e {
     return io.report(2, "budget: {e}")
   }
 

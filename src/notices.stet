@@ -3,9 +3,7 @@
 import json { Json }
 import ./alert { State }
 import ./budget { Burn }
-
-// Notices are kept by name, so they outlast a change to the alert's settings.
-pub data AlertName { group: Text, alert: Text }
+import ./plan { AlertName }
 
 pub type Kind = firing | resolved
 
@@ -38,6 +36,7 @@ pub fn kind_after(last: Notice?, state: State) -> Kind? {
   }
 }
 
+// Notices are kept by name, so they outlast a change to the alert's settings.
 pub type Notices { groups: Map<Text, Map<Text, Notice>> }
   // Notices alternate, and none is changed or dropped until it has been delivered.
   claim every method {

@@ -2,33 +2,24 @@
 import exec { Variable }
 import logging
 import ./alert
+import ./launcher { Command }
 import ./ledger { Attempt }
-import ./notices { AlertName, Notice }
-import ./plan { Alert, Group, Plan }
-import ./pool { Delivery, Pool, Round, batch_size }
+import ./notices { Notice }
+import ./plan { Alert, AlertName, Group, Plan }
+import ./pool { Pool, Round, batch_size }
 import ./report { Standing }
 import ./store { Store }
 
 pub type Pager {
-  // The position of each `notify` in the pool's Room, after those of the checks.
-  positions: Map<AlertName, Size>,
   // The rounds that have started and haven't been judged, in the groups that have alerts.
   rounds: Set<Round> = Set(),
   // The new notices, which are logged once they're saved.
   unlogged: List<(AlertName, Notice)> = [],
   // The notices that a judging found undelivered, which are sent once they're saved.
-  due: Map<AlertName, Delivery> = Map(),
+  due: Map<AlertName, Command> = Map(),
 }
 
-pub fn Pager.new(plan: Plan) -> Pager {
-  var positions = Map<AlertName, Size>()
-  first = plan.check_count()
-  for i, (group, name) in plan.notifying_alerts() {
-    positions[AlertName { group, alert: name }] = first + i
-  }
-
-  Pager { positions }
-}
+pub fn Pager.new() -> Pager { Pager {} }
 
 // Notes that a check has started, so that its group is judged when its round ends.
 pub fn Pager.expect_end_of(edit self, plan: Plan, attempt: Attempt) {
@@ -113,9 +104,7 @@ fn Pager.judge_alert(
   // A judging never passes a notice off as delivered, and leaves none waiting that isn't due.
   claim if settings.notify is not none { Store.mark_delivered never called }
   claim if store.notices.last(name) is some(waiting) and not waiting.is_delivered {
-    @due.get(name) is some(delivery)
-      and delivery.name == name
-      and settings.notify == delivery.command
+    @due.get(name) is some(command) and settings.notify == command.words
   }
 
   reading = alert.read(store.ledger, name.group, group.objective, settings, now)
@@ -135,11 +124,9 @@ fn Pager.judge_alert(
 
   last = store.notices.last(name) else return
   if last.is_delivered { return }
-  command = settings.notify else return store.mark_delivered(name)
-  @due[name] = Delivery {
-    name,
-    position: @positions[name],
-    command,
+  words = settings.notify else return store.mark_delivered(name)
+  @due[name] = Command {
+    words,
     timeout: settings.timeout.duration,
     variables: variables_of(name, last),
   }
@@ -161,9 +148,9 @@ pub fn Pager.has_due(self) -> Bool { not @due.is_empty() }
 
 // Sends a batch of the notices that are due.
 pub fn Pager.send_due(edit self, edit pool: Pool) {
-  deliveries = @due.values()
-  batch = deliveries.first_items(batch_size)
-  @due.retain((name, _) => not batch.any(delivery => delivery.name == name))
+  due = @due.map((name, command) => (name, command))
+  batch = due.first_items(batch_size)
+  @due.retain((name, _) => not batch.any(sent => sent.0 == name))
   pool.send(batch)
 }
 

@@ -105,17 +105,24 @@ pub Plan is Json
 // drop a check.
 pub fn parse(text: [u8]) -> Plan { json.decode_strict<Plan>(text) }
 
-pub fn Plan.check_count(self) -> Size { @groups.values().sum(group => group.checks.size) }
+// A check's or an alert's name is only unique within its group.
+pub data CheckName { group: Text, check: Text }
+pub data AlertName { group: Text, alert: Text }
+
+pub fn Plan.check_names(self) -> List<CheckName> {
+  @groups.entry_list()
+    .flat_map(group => group.value.checks.map((check, _) => CheckName { group: group.key, check }))
+}
 
 // How many turns can be under way together, beyond one of each check.
 pub fn Plan.overlaps(self, rounds: Int?) -> i128 {
   @groups.values().sum(group => group.checks.values().sum(check => check.overlaps(rounds)))
 }
 
-// The alerts that have a `notify`, each as its group's name and its own.
-pub fn Plan.notifying_alerts(self) -> List<(Text, Text)> {
+// The alerts that have a `notify`.
+pub fn Plan.notifying_alerts(self) -> List<AlertName> {
   @groups.entry_list().flat_map(group => group.value.alerts.filter_map((name, alert) => {
-    if alert.notify is none { none } else { (group.key, name) }
+    if alert.notify is none { none } else { AlertName { group: group.key, alert: name } }
   }))
 }
 

@@ -3,15 +3,16 @@
 import children { Children }
 import exec
 import tasks
-import ./launcher
+import ./launcher { Command }
 import ./ledger { Attempt, Outcome }
-import ./notices { AlertName }
-import ./plan { Check, Words }
-import ./room { Room }
+import ./plan { AlertName, Check, CheckName }
+import ./room { Owner, Room }
 
-// A check that has been counted as running, and is ready to start. `position` is its number in the
-// pool's Room. `tries` is how many of its tries have begun, all of which share its one attempt.
-pub data Launch { attempt: Attempt, name: Text, check: Check, position: Size, tries: Size = 0 }
+// A check that has been counted as running, and is ready to start. `tries` is how many of its tries
+// have begun, all of which share its one attempt.
+pub data Launch { attempt: Attempt, name: Text, check: Check, tries: Size = 0 }
+
+fn Launch.owner(self) -> Owner { :check(CheckName { group: @attempt.group, check: @name }) }
 
 // One group's checks from one round, which share their start time.
 pub data Round { group: Text, started: Moment }
@@ -36,15 +37,6 @@ pub fn Ended.needs_retry(self) -> Bool {
 type Waiting { ended: Ended, until: MonotonicTime }
   // A check that has succeeded, timed out or used its tries is never run again.
   claim @ended.needs_retry()
-
-// A `notify` that's ready to start. Like a check, it has a `position` of its own in the Room.
-pub data Delivery {
-  name: AlertName,
-  position: Size,
-  command: Words,
-  timeout: Duration,
-  variables: List<exec.Variable>,
-}
 
 // Only the exit matters, so a check that writes nothing counts like any other.
 pub fn outcome_of(status: exec.ExitStatus) -> Outcome {
@@ -72,15 +64,9 @@ const no_room = exec.RunResult { status: :failed(:too_many) }
 type Key = check(Int) | notify(AlertName)
 
 // What starting a process takes.
-data Order {
-  key: Key,
-  position: Size,
-  command: Words,
-  timeout: Duration,
-  variables: List<exec.Variable> = [],
-}
+data Order { key: Key, owner: Owner, command: Command }
 
-data Watched { position: Size, deadline: MonotonicTime }
+data Watched { owner: Owner, deadline: MonotonicTime }
 
 type Processes {
   room: Room,
@@ -91,10 +77,10 @@ type Processes {
 }
 
 fn Processes.add(edit self, order: Order, take started: exec.StartResult, began: MonotonicTime) {
-  deadline = began + order.timeout
+  deadline = began + order.command.timeout
   time_left = max(deadline - Clock.monotonic(), 0s)
   if not @children.add(order.key, started, time_left, stop_options) { panic("each key is new") }
-  @watched[order.key] = Watched { position: order.position, deadline }
+  @watched[order.key] = Watched { owner: order.owner, deadline }
 }
 
 // Waits until a process does something, and enforces the timeouts meanwhile.
@@ -102,8 +88,8 @@ fn Processes.poll(edit self) {
   @children.wait()
   while @children.next() is some(event) {
     :exited(key, result) = event else continue
-    Watched { position, deadline } = @watched.swap_remove(key) else panic("a process exits once")
-    @room.leave(position)
+    Watched { owner, deadline } = @watched.swap_remove(key) else panic("a process exits once")
+    @room.leave(owner)
     exit = judge(result, Clock.monotonic(), deadline)
     match key {
       :check(number) => @exits.push_back((number, exit))
@@ -192,28 +178,28 @@ fn Pool.admit(edit self, take launch: Launch) -> Order? {
   )
   claim if result is some(order) {
     order.key == :check(old @next_key)
-      and order.position == old launch.position
-      and order.command == old launch.check.command
-      and order.timeout == old launch.check.timeout.duration
-      and order.variables.is_empty()
+      and order.owner
+        == :check(CheckName { group: old launch.attempt.group, check: old launch.name })
+      and order.command.words == old launch.check.command
+      and order.command.timeout == old launch.check.timeout.duration
+      and order.command.variables.is_empty()
   }
 
   // A check that isn't running is always let in, and one that's turned away still ends.
-  claim if (old @processes.room.runs)[old launch.position] == 0 { result is not none }
+  claim if (old @processes.room.runs)[(old launch).owner()] == 0 { result is not none }
   claim if result is none { @processes.exits.last() == (old @next_key, no_room) }
 
   number = @next_key
   order = Order {
     key: :check(number),
-    position: launch.position,
-    command: launch.check.command,
-    timeout: launch.check.timeout.duration,
+    owner: launch.owner(),
+    command: Command { words: launch.check.command, timeout: launch.check.timeout.duration },
   }
 
   launch.tries += 1
   if @running.put(number, take launch) is not none { panic("each key is new") }
   @next_key += 1
-  if @processes.room.enter(order.position) { return order }
+  if @processes.room.enter(order.owner) { return order }
 
   @processes.exits.push_back((number, no_room))
   none
@@ -282,17 +268,16 @@ pub fn Pool.cancel_retry(edit self) -> Ended? {
 }
 
 // Starts a batch of `notify` commands. An alert has one at a time, so its own place is always free.
-pub fn Pool.send(edit self, deliveries: [Delivery]) {
-  proved require deliveries.size <= batch_size
+pub fn Pool.send(edit self, batch: [(AlertName, Command)]) {
+  proved require batch.size <= batch_size
 
   var orders = List<Order>()
-  for delivery in deliveries {
-    Delivery { name, position, command, timeout, variables } = delivery
-    if not (@sending.add(name) and @processes.room.enter(position)) {
+  for (name, command) in batch {
+    if not (@sending.add(name) and @processes.room.enter(:notify(name))) {
       panic("an alert sends one notice at a time")
     }
 
-    orders.push(Order { key: :notify(name), position, command, timeout, variables })
+    orders.push(Order { key: :notify(name), owner: :notify(name), command })
   }
 
   @launch(orders)
@@ -302,8 +287,7 @@ fn Pool.launch(edit self, batch: [Order]) {
   proved require batch.size <= 16
 
   began = Clock.monotonic()
-  results =
-    @watch_during(() => tasks.map(batch, order => launcher.start(order.command, order.variables)))
+  results = @watch_during(() => tasks.map(batch, order => launcher.start(order.command)))
   for i, started in take results { @processes.add(batch[i], started, began) }
 }
 

@@ -2,7 +2,7 @@ import exec { FakeExec, FakeStreams, Script, Scripts }
 import ./ledger { Ledger }
 import ./plan { Retries, Span }
 
-fn programs() -> FakeExec {
+fn fake_programs() -> FakeExec {
   var fake = FakeExec.new()
   fake.register(launcher.own_program, Script {}, ["silent"])
   fake.register(
@@ -16,29 +16,31 @@ fn programs() -> FakeExec {
   fake
 }
 
-with Exec, Scripts = programs(), Net = FakeStreams.new()
+with Exec, Scripts = fake_programs(), Net = FakeStreams.new()
 
 // Starts the programs with a timeout of 5 s, and returns how each try ended, in the order that they
 // did.
 fn run_round(
-  names: [Text],
+  programs: [Text],
   meanwhile: fn(edit Pool),
   retries: Retries = 0,
 ) -> List<(Text, Outcome)> {
   var ledger = Ledger.new(1m, Moment.epoch())
-  var pool = Pool.new(Room.new(names.size, 0, 1024))
+  owners =
+    List.filled_by(programs.size, n => Owner.check(CheckName { group: "site", check: "{n}" }))
+  var pool = Pool.new(Room.new(Set.of(owners), 0, 1024))
   var round = List<Launch>()
   var outcomes = List<(Text, Outcome)>()
-  for position, name in names {
+  for n, program in programs {
     check = Check {
-      command: [name],
+      command: [program],
       interval: Span { duration: 1m },
       timeout: Span { duration: 5s },
       retries,
       retry_after: Span { duration: 10s },
     }
 
-    round.push(Launch { attempt: ledger.begin("site", Moment.epoch()), name, check, position })
+    round.push(Launch { attempt: ledger.begin("site", Moment.epoch()), name: "{n}", check })
     if round.size == batch_size { pool.start(replace(edit round, [])) }
   }
 
@@ -50,7 +52,7 @@ fn run_round(
     pool.start_retries()
     while pool.next_ended() is some(ended) {
       outcome = outcome_of(ended.result.status)
-      outcomes.push((ended.launch.name, outcome))
+      outcomes.push((ended.launch.check.command[0], outcome))
       if ended.needs_retry() {
         pool.retry_later(take ended)
       } else {
@@ -122,19 +124,14 @@ test "the retries of several batches run all at once" {
 
 // Each of these alerts is named after the program that it runs, with a timeout of 5 s.
 fn send_each(programs: [Text], meanwhile: fn(edit Pool)) -> List<(Text, Outcome)> {
-  var pool = Pool.new(Room.new(programs.size, 0, 64 + 4 * programs.size))
-  var deliveries = List<Delivery>()
-  for position, program in programs {
-    deliveries.push(Delivery {
-      name: AlertName { group: "site", alert: program },
-      position,
-      command: [program],
-      timeout: 5s,
-      variables: [exec.Variable { name: "WHO", value: program }],
-    })
-  }
+  names = programs.map(program => AlertName { group: "site", alert: program })
+  owners = Set.of(names.map(name => Owner.notify(name)))
+  var pool = Pool.new(Room.new(owners, 0, 64 + 4 * programs.size))
+  pool.send(names.map(name => {
+    variables = [exec.Variable { name: "WHO", value: name.alert }]
+    (name, Command { words: [name.alert], timeout: 5s, variables })
+  }))
 
-  pool.send(deliveries)
   meanwhile(edit pool)
   var outcomes = List<(Text, Outcome)>()
   while not pool.is_empty() {

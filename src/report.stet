@@ -5,8 +5,8 @@ import unicode
 import ./alert { Reading, State }
 import ./budget { Budget, Burn }
 import ./ledger { Ledger, Totals }
-import ./notices { AlertName, Notice, Notices }
-import ./plan { Group, Plan }
+import ./notices { Notice, Notices }
+import ./plan { AlertName, Group, Plan }
 
 pub data Standing { period: Totals, budget: Budget, burn: Burn }
 

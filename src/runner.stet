@@ -6,9 +6,8 @@ import logging
 import tasks
 import ./inbox { Stop }
 import ./ledger { Ledger, has_running }
-import ./notices { AlertName }
 import ./pager { Pager }
-import ./plan { Check, Plan }
+import ./plan { AlertName, Check, Plan }
 import ./pool { Ended, Launch, Pool }
 import ./report
 import ./room { Room }
@@ -38,7 +37,7 @@ fn jobs_of(plan: Plan) -> List<Job> {
 type Runner {
   plan: Plan,
   jobs: List<Job>,
-  schedule: Schedule,
+  schedule: Schedule,  // It knows each check by its position in `jobs`.
   began: MonotonicTime,
   pool: Pool,
   pager: Pager,
@@ -69,7 +68,7 @@ pub fn run(plan: Plan, edit store: Store, take room: Room, rounds: Int?) -> Endi
     schedule,
     began: Clock.monotonic(),
     pool: Pool.new(room),
-    pager: Pager.new(plan),
+    pager: Pager.new(),
     rounds_left: rounds,
   }
 
@@ -168,8 +167,7 @@ fn Runner.launch_round(edit self, edit store: Store, take round: List<Launch>) {
 // Whether a round has the jobs at these positions, each with an attempt for its own group.
 spec fn is_round(round: [Launch], jobs: [Job], due: [Int], started: Moment) -> Bool {
   round.size == due.size and every i, launch in round {
-    launch.position == due[i]
-      and launch.tries == 0
+    launch.tries == 0
       and launch.attempt.started == started
       and jobs.get(due[i])
         == Job { group: launch.attempt.group, name: launch.name, check: launch.check }
@@ -187,7 +185,6 @@ fn count_round(edit store: Store, jobs: [Job], due: [Int], started: Moment) -> L
       attempt: store.begin(job.group, started),
       name: job.name,
       check: job.check,
-      position,
     })
   }
 

@@ -6,7 +6,8 @@ import ./data_folder {
   Problem, SavedWindow, read_notices, read_window, windows_from, write_notices, write_window,
 }
 import ./ledger { Attempt, Ledger, Outcome, WindowLength, has_running }
-import ./notices { AlertName, Notice, Notices }
+import ./notices { Notice, Notices }
+import ./plan { AlertName }
 import ./presence { Presence }
 
 // The folder as its one runner has it.
