@@ -40,8 +40,9 @@ pub type Windows = Map<Moment, Tally>
 
 pub type WindowLength = Duration where it > 0s
 
-// A check that's counted as running. It can't be copied or dropped, so it ends exactly once.
-pub unique type Attempt { pub readonly group: Text, pub readonly started: Moment } must finish
+// One turn of a check, with all of its tries, while it's counted as running. It can't be copied or
+// dropped, so it ends exactly once.
+pub unique type Turn { pub readonly group: Text, pub readonly started: Moment } must finish
 
 // Only the windows from `loaded_from` on are sure to be in memory.
 pub type Ledger {
@@ -164,7 +165,7 @@ pub spec fn adds_event(
 }
 
 // Counts a check as running.
-pub fn Ledger.begin(edit self, group: Str, started: Moment) -> Attempt {
+pub fn Ledger.begin(edit self, group: Str, started: Moment) -> Turn {
   claim result.group == group and result.started == started
   claim changes_running(old self, self, group, started, 1)
 
@@ -172,14 +173,14 @@ pub fn Ledger.begin(edit self, group: Str, started: Moment) -> Attempt {
   var tally = @tally(group, start)
   tally.running += 1
   @set(group, start, tally)
-  Attempt { group, started }
+  Turn { group, started }
 }
 
 // Turns a running check into one event. It isn't told the time, so the end can't choose the window.
-pub fn Ledger.finish(edit self, take attempt: Attempt, outcome: Outcome) {
-  claim adds_event(old self, self, old attempt.group, old attempt.started, outcome)
+pub fn Ledger.finish(edit self, take turn: Turn, outcome: Outcome) {
+  claim adds_event(old self, self, old turn.group, old turn.started, outcome)
 
-  Attempt { group, started } = take attempt
+  Turn { group, started } = take turn
   start = @window_of(started)
   var tally = @tally(group, start)
   tally.running -= 1
@@ -193,11 +194,11 @@ pub fn Ledger.finish(edit self, take attempt: Attempt, outcome: Outcome) {
   @set(group, start, tally)
 }
 
-// Takes back an attempt whose check was never started, so that it gives no event.
-pub fn Ledger.withdraw(edit self, take attempt: Attempt) {
-  claim changes_running(old self, self, old attempt.group, old attempt.started, -1)
+// Takes back a turn whose first try was never started, so that it gives no event.
+pub fn Ledger.withdraw(edit self, take turn: Turn) {
+  claim changes_running(old self, self, old turn.group, old turn.started, -1)
 
-  Attempt { group, started } = take attempt
+  Turn { group, started } = take turn
   start = @window_of(started)
   var tally = @tally(group, start)
   tally.running -= 1

@@ -23,33 +23,33 @@ table Team {
   search
 }
 
-data Run { team: Team, second: u8, outcome: Outcome }
+data Started { team: Team, second: u8, outcome: Outcome }
 
 test "however the exits interleave, a window has just the checks that started in it" (
-  runs: List<Run>,
+  checks: List<Started>,
   seed: u64,
 ) {
   var ledger = Ledger.new(100s, Moment.epoch())
-  var running = List<(Attempt, Outcome)>()
+  var running = List<(Turn, Outcome)>()
   var rng = random.new(seed)
-  for run in runs {
-    running.push((ledger.begin(run.team.name, at(run.second)), run.outcome))
+  for check in checks {
+    running.push((ledger.begin(check.team.name, at(check.second)), check.outcome))
     while not running.is_empty() and rng.below(3) == 0 {
-      (attempt, outcome) = running.swap_remove(rng.below(running.size))
-      ledger.finish(take attempt, outcome)
+      (turn, outcome) = running.swap_remove(rng.below(running.size))
+      ledger.finish(take turn, outcome)
     }
   }
 
-  for (attempt, outcome) in take running { ledger.finish(take attempt, outcome) }
+  for (turn, outcome) in take running { ledger.finish(take turn, outcome) }
 
   for team in Team.all {
     for start in [0, 100, 200] {
-      here = runs.filter(run => run.team == team and start <= run.second < start + 100)
+      here = checks.filter(check => check.team == team and start <= check.second < start + 100)
       expect ledger.tally(team.name, at(start)) == Tally {
-        good: u32(here.count(run => run.outcome is :good)),
-        failed: u32(here.count(run => run.outcome is :failed)),
-        timed_out: u32(here.count(run => run.outcome is :timed_out)),
-        abandoned: u32(here.count(run => run.outcome is :abandoned)),
+        good: u32(here.count(check => check.outcome is :good)),
+        failed: u32(here.count(check => check.outcome is :failed)),
+        timed_out: u32(here.count(check => check.outcome is :timed_out)),
+        abandoned: u32(here.count(check => check.outcome is :abandoned)),
       }
     }
   }

@@ -70,8 +70,8 @@ claim never uses ledger.Ledger.mark_loaded except [Store.load_from]
 // The runner's claims cover every way that a check is counted, started or ended.
 claim never uses Store.begin except [runner.count_round]
 claim never uses runner.count_round except [runner.Runner.start_round]
-claim never uses runner.Runner.launch_round except [runner.Runner.start_round]
-claim never uses pool.Pool.start except [runner.Runner.launch_round]
+claim never uses runner.Runner.start_batches except [runner.Runner.start_round]
+claim never uses pool.Pool.start except [runner.Runner.start_batches]
 claim never uses pool.Pool.start_retries except [runner.Runner.start_retries]
 claim never uses pool.Pool.admit except [pool.Pool.start, pool.Pool.start_retries]
 claim never uses Store.withdraw except [runner.Runner.start_round]

@@ -3,7 +3,7 @@ import exec { Variable }
 import logging
 import ./alert
 import ./launcher { Command }
-import ./ledger { Attempt }
+import ./ledger { Turn }
 import ./notices { Notice }
 import ./plan { Alert, AlertName, Group, Plan }
 import ./pool { Pool, Round, batch_size }
@@ -22,8 +22,8 @@ pub type Pager {
 pub fn Pager.new() -> Pager { Pager {} }
 
 // Notes that a check has started, so that its group is judged when its round ends.
-pub fn Pager.expect_end_of(edit self, plan: Plan, attempt: Attempt) {
-  if not plan.groups[attempt.group].alerts.is_empty() { @rounds.add(Round.of(attempt)) }
+pub fn Pager.expect_end_of(edit self, plan: Plan, turn: Turn) {
+  if not plan.groups[turn.group].alerts.is_empty() { @rounds.add(Round.of(turn)) }
 }
 
 // Returns the groups that have a round whose checks have all ended since the last call.

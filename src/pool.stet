@@ -1,39 +1,37 @@
-// The checks that are running: their processes, and the attempts that their exits will finish. The
-// `notify` commands run beside them, and have no attempt, so they give no event.
+// The turns that are under way, and the processes of their tries. The `notify` commands run beside
+// them, and have no turn, so they give no event.
 import children { Children }
 import exec
 import tasks
 import ./launcher { Command }
-import ./ledger { Attempt, Outcome }
+import ./ledger { Turn, Outcome }
 import ./plan { AlertName, Check, CheckName }
 import ./room { Owner, Room }
 
-// A check that has been counted as running, and is ready to start. `tries` is how many of its tries
-// have begun, all of which share its one attempt.
-pub data Launch { attempt: Attempt, name: Text, check: Check, tries: Size = 0 }
+// A turn that has been counted as running, with what it takes to run its check. `tries` is how many
+// of its tries have begun.
+pub data ActiveTurn { turn: Turn, name: Text, check: Check, tries: Size = 0 }
 
-fn Launch.owner(self) -> Owner { :check(CheckName { group: @attempt.group, check: @name }) }
+fn ActiveTurn.owner(self) -> Owner { :check(CheckName { group: @turn.group, check: @name }) }
 
 // One group's checks from one round, which share their start time.
 pub data Round { group: Text, started: Moment }
 
-pub fn Round.of(attempt: Attempt) -> Round {
-  Round { group: attempt.group, started: attempt.started }
-}
+pub fn Round.of(turn: Turn) -> Round { Round { group: turn.group, started: turn.started } }
 
-// A check whose latest try has ended, and how that did.
-pub data Ended { launch: Launch, result: exec.RunResult }
+// A turn whose latest try has ended, and how that did.
+pub data Ended { active: ActiveTurn, result: exec.RunResult }
 
 // A timeout is never tried again, since a check that times out has to be a bad event.
 pub fn Ended.needs_retry(self) -> Bool {
   claim result
-    == (@launch.tries < @launch.check.retries + 1
+    == (@active.tries < @active.check.retries + 1
       and @result.status is not :exited(0) | :timed_out | :canceled)
 
-  outcome_of(@result.status) is :failed and @launch.tries <= @launch.check.retries
+  outcome_of(@result.status) is :failed and @active.tries <= @active.check.retries
 }
 
-// A check between two tries. It has no process, and so no place in the Room.
+// A turn between two tries. It has no process, and so no place in the Room.
 type Waiting { ended: Ended, until: MonotonicTime }
   // A check that has succeeded, timed out or used its tries is never run again.
   claim @ended.needs_retry()
@@ -90,7 +88,7 @@ fn Processes.poll(edit self) {
     :exited(key, result) = event else continue
     Watched { owner, deadline } = @watched.swap_remove(key) else panic("a process exits once")
     @room.leave(owner)
-    exit = judge(result, Clock.monotonic(), deadline)
+    exit = time_out_if_late(result, Clock.monotonic(), deadline)
     match key {
       :check(number) => @exits.push_back((number, exit))
       :notify(name) => @notify_exits.push_back((name, exit))
@@ -99,7 +97,11 @@ fn Processes.poll(edit self) {
 }
 
 // If the runner was suspended, a check may have overrun unseen.
-fn judge(exit: exec.RunResult, seen: MonotonicTime, deadline: MonotonicTime) -> exec.RunResult {
+fn time_out_if_late(
+  exit: exec.RunResult,
+  seen: MonotonicTime,
+  deadline: MonotonicTime,
+) -> exec.RunResult {
   claim (outcome_of(result.status) is :good) == (exit.status is :exited(0) and seen <= deadline)
   claim result.status == exit.status or (exit.status is :exited(0) and result.status is :timed_out)
 
@@ -112,7 +114,7 @@ fn judge(exit: exec.RunResult, seen: MonotonicTime, deadline: MonotonicTime) -> 
 
 pub type Pool {
   processes: Processes,
-  running: Map<Int, Launch>,
+  running: Map<Int, ActiveTurn>,
   next_key: Int,
   waiting: List<Waiting> = [],
   sending: Set<AlertName> = Set(),
@@ -129,22 +131,22 @@ pub fn Pool.is_empty(self) -> Bool { @size() == 0 and @sending.is_empty() }
 // Whether this alert has a `notify` that `next_sent` hasn't returned yet.
 pub fn Pool.is_sending(self, name: AlertName) -> Bool { @sending.has(name) }
 
-spec fn Launch.is_in(self, round: Round) -> Bool {
-  @attempt.group == round.group and @attempt.started == round.started
+spec fn ActiveTurn.is_in(self, round: Round) -> Bool {
+  @turn.group == round.group and @turn.started == round.started
 }
 
 // Whether this round has a check that's being tried, or is waiting for a retry.
 pub spec fn Pool.is_running(self, round: Round) -> Bool {
-  (any _, launch in @running { launch.is_in(round) })
-    or any waiting in @waiting { waiting.ended.launch.is_in(round) }
+  (any _, active in @running { active.is_in(round) })
+    or any waiting in @waiting { waiting.ended.active.is_in(round) }
 }
 
 pub fn Pool.running_rounds(self) -> Set<Round> {
   claim every round: Round { result.has(round) == @is_running(round) }
 
   var rounds = Set<Round>()
-  for _, launch in @running { rounds.add(Round.of(launch.attempt)) }
-  for waiting in @waiting { rounds.add(Round.of(waiting.ended.launch.attempt)) }
+  for _, active in @running { rounds.add(Round.of(active.turn)) }
+  for waiting in @waiting { rounds.add(Round.of(waiting.ended.active.turn)) }
   rounds
 }
 
@@ -157,47 +159,46 @@ pub fn Pool.watch_during<R, E>(edit self, work: fn() -> R fails E) -> R fails E 
 
 // Whether this is the key of a running check that has this group, start time, command and tries.
 spec fn Pool.holds(self, key: Int, group: Str, started: Moment, check: Check, tries: Int) -> Bool {
-  @running.get(key) is some(launch)
-    and launch.attempt.group == group
-    and launch.attempt.started == started
-    and launch.check == check
-    and launch.tries == tries
+  @running.get(key) is some(active)
+    and active.turn.group == group
+    and active.turn.started == started
+    and active.check == check
+    and active.tries == tries
 }
 
 // Keeps a check until its next try ends, under a new key. Returns none if there's no room to start
 // it.
-fn Pool.admit(edit self, take launch: Launch) -> Order? {
+fn Pool.admit(edit self, take active: ActiveTurn) -> Order? {
   // Every try is counted, and none goes beyond the retries.
-  proved require launch.tries <= launch.check.retries
+  proved require active.tries <= active.check.retries
   claim @holds(
     old @next_key,
-    old launch.attempt.group,
-    old launch.attempt.started,
-    old launch.check,
-    old launch.tries + 1,
+    old active.turn.group,
+    old active.turn.started,
+    old active.check,
+    old active.tries + 1,
   )
   claim if result is some(order) {
     order.key == :check(old @next_key)
-      and order.owner
-        == :check(CheckName { group: old launch.attempt.group, check: old launch.name })
-      and order.command.words == old launch.check.command
-      and order.command.timeout == old launch.check.timeout.duration
+      and order.owner == :check(CheckName { group: old active.turn.group, check: old active.name })
+      and order.command.words == old active.check.command
+      and order.command.timeout == old active.check.timeout.duration
       and order.command.variables.is_empty()
   }
 
   // A check that isn't running is always let in, and one that's turned away still ends.
-  claim if (old @processes.room.runs)[(old launch).owner()] == 0 { result is not none }
+  claim if (old @processes.room.runs)[(old active).owner()] == 0 { result is not none }
   claim if result is none { @processes.exits.last() == (old @next_key, no_room) }
 
   number = @next_key
   order = Order {
     key: :check(number),
-    owner: launch.owner(),
-    command: Command { words: launch.check.command, timeout: launch.check.timeout.duration },
+    owner: active.owner(),
+    command: Command { words: active.check.command, timeout: active.check.timeout.duration },
   }
 
-  launch.tries += 1
-  if @running.put(number, take launch) is not none { panic("each key is new") }
+  active.tries += 1
+  if @running.put(number, take active) is not none { panic("each key is new") }
   @next_key += 1
   if @processes.room.enter(order.owner) { return order }
 
@@ -206,16 +207,16 @@ fn Pool.admit(edit self, take launch: Launch) -> Order? {
 }
 
 // Starts a batch of checks. One that can't be started ends at once, with the reason as its status.
-pub fn Pool.start(edit self, take batch: List<Launch>) {
+pub fn Pool.start(edit self, take batch: List<ActiveTurn>) {
   proved require batch.size <= batch_size
-  proved require every launch in batch { launch.tries == 0 }
+  proved require every active in batch { active.tries == 0 }
 
   var orders = List<Order>()
-  for launch in take batch {
-    if @admit(take launch) is some(order) { orders.push(order) }
+  for active in take batch {
+    if @admit(take active) is some(order) { orders.push(order) }
   }
 
-  @launch(orders)
+  @start_processes(orders)
 }
 
 // Keeps a check until its `retry_after` has passed.
@@ -223,10 +224,10 @@ pub fn Pool.retry_later(edit self, take ended: Ended) {
   proved require ended.needs_retry()
   claim @waiting.size == old @waiting.size + 1
   claim @waiting.last() is some(waiting)
-    and waiting.ended.launch.tries == old ended.launch.tries
-    and waiting.ended.launch.check == old ended.launch.check
+    and waiting.ended.active.tries == old ended.active.tries
+    and waiting.ended.active.check == old ended.active.check
 
-  until = Clock.monotonic() + ended.launch.check.retry_after.duration
+  until = Clock.monotonic() + ended.active.check.retry_after.duration
   @waiting.push(Waiting { ended: take ended, until })
 }
 
@@ -241,12 +242,12 @@ pub fn Pool.time_to_retry(self) -> Duration {
 // Starts a batch of the retries that are due.
 pub fn Pool.start_retries(edit self) {
   // Only a waiting check is tried again, and its count goes on from where it was.
-  claim before Pool.admit(_, launch) {
+  claim before Pool.admit(_, active) {
     any waiting in old @waiting {
-      waiting.ended.launch.tries == launch.tries
-        and waiting.ended.launch.check == launch.check
-        and waiting.ended.launch.attempt.group == launch.attempt.group
-        and waiting.ended.launch.attempt.started == launch.attempt.started
+      waiting.ended.active.tries == active.tries
+        and waiting.ended.active.check == active.check
+        and waiting.ended.active.turn.group == active.turn.group
+        and waiting.ended.active.turn.started == active.turn.started
     }
   }
 
@@ -255,10 +256,10 @@ pub fn Pool.start_retries(edit self) {
   while orders.size < batch_size {
     at = @waiting.find_where(waiting => waiting.until <= now) else break
     due = @waiting.remove(at)
-    if @admit(take due.ended.launch) is some(order) { orders.push(order) }
+    if @admit(take due.ended.active) is some(order) { orders.push(order) }
   }
 
-  @launch(orders)
+  @start_processes(orders)
 }
 
 // Returns a check that was waiting for a retry, which it now won't get.
@@ -280,10 +281,10 @@ pub fn Pool.send(edit self, batch: [(AlertName, Command)]) {
     orders.push(Order { key: :notify(name), owner: :notify(name), command })
   }
 
-  @launch(orders)
+  @start_processes(orders)
 }
 
-fn Pool.launch(edit self, batch: [Order]) {
+fn Pool.start_processes(edit self, batch: [Order]) {
   proved require batch.size <= 16
 
   began = Clock.monotonic()
@@ -304,18 +305,18 @@ pub fn Pool.next_ended(edit self) -> Ended? {
   claim if result is some(ended) {
     (old @processes.exits).first() is some((key, exit))
       and ended.result == exit
-      and (old @running).get(key) is some(launch)
-      and launch.attempt.group == ended.launch.attempt.group
-      and launch.attempt.started == ended.launch.attempt.started
-      and launch.check == ended.launch.check
-      and launch.tries == ended.launch.tries
+      and (old @running).get(key) is some(active)
+      and active.turn.group == ended.active.turn.group
+      and active.turn.started == ended.active.turn.started
+      and active.check == ended.active.check
+      and active.tries == ended.active.tries
       and not @running.has(key)
       and @running.size == old @running.size - 1
   }
 
   (key, result) = try @processes.exits.pop_front()
-  launch = @running.swap_remove(key) else panic("a process exits once")
-  Ended { launch, result }
+  active = @running.swap_remove(key) else panic("a process exits once")
+  Ended { active, result }
 }
 
 // Returns an alert whose `notify` has ended, and how it did.
@@ -335,6 +336,6 @@ pub fn Pool.close(take self) {
   require @is_empty()
 
   Pool { running, waiting, .. } = take self
-  for _, _launch in take running { panic("no check is running") }
+  for _, _active in take running { panic("no check is running") }
   for _check in take waiting { panic("no check is waiting") }
 }

@@ -29,7 +29,7 @@ fn run_round(
   owners =
     List.filled_by(programs.size, n => Owner.check(CheckName { group: "site", check: "{n}" }))
   var pool = Pool.new(Room.new(Set.of(owners), 0, 1024))
-  var round = List<Launch>()
+  var round = List<ActiveTurn>()
   var outcomes = List<(Text, Outcome)>()
   for n, program in programs {
     check = Check {
@@ -40,7 +40,7 @@ fn run_round(
       retry_after: Span { duration: 10s },
     }
 
-    round.push(Launch { attempt: ledger.begin("site", Moment.epoch()), name: "{n}", check })
+    round.push(ActiveTurn { turn: ledger.begin("site", Moment.epoch()), name: "{n}", check })
     if round.size == batch_size { pool.start(replace(edit round, [])) }
   }
 
@@ -52,11 +52,11 @@ fn run_round(
     pool.start_retries()
     while pool.next_ended() is some(ended) {
       outcome = outcome_of(ended.result.status)
-      outcomes.push((ended.launch.check.command[0], outcome))
+      outcomes.push((ended.active.check.command[0], outcome))
       if ended.needs_retry() {
         pool.retry_later(take ended)
       } else {
-        ledger.finish(take ended.launch.attempt, outcome)
+        ledger.finish(take ended.active.turn, outcome)
       }
     }
   }

@@ -8,7 +8,7 @@ import ./inbox { Stop }
 import ./ledger { Ledger, has_running }
 import ./pager { Pager }
 import ./plan { AlertName, Check, Plan }
-import ./pool { Ended, Launch, Pool }
+import ./pool { Ended, ActiveTurn, Pool }
 import ./report
 import ./room { Room }
 import ./schedule { Interval, Schedule }
@@ -102,17 +102,17 @@ fn Runner.is_signaled(self) -> Bool { @stop is not :not_asked }
 fn Runner.start_round(edit self, edit store: Store) {
   // A round is counted, then saved, and only then started.
   claim before Store.begin(_, _, _) { Store.save never called }
-  claim before Runner.launch_round(_, _, _) { last Store.save returned _ }
+  claim before Runner.start_batches(_, _, _) { last Store.save returned _ }
 
   // It has the checks that are due, and all of them have a start time that the clock gave.
-  claim before Runner.launch_round(_, _, round) {
+  claim before Runner.start_batches(_, _, round) {
     last Schedule.take_due returned due
       and any Clock.now returned started { is_round(round, old @jobs, due, started) }
   }
 
   // Each is counted once, and only a signal takes any back from a round that was saved.
-  claim before Runner.launch_round(_, _, round) { Store.begin.calls.size == round.size }
-  claim if Runner.launch_round called and not @is_signaled() { Store.withdraw never called }
+  claim before Runner.start_batches(_, _, round) { Store.begin.calls.size == round.size }
+  claim if Runner.start_batches called and not @is_signaled() { Store.withdraw never called }
 
   due = @schedule.take_due(clock.since(@began))
   if due.is_empty() { return }
@@ -124,25 +124,25 @@ fn Runner.start_round(edit self, edit store: Store) {
 
   // The round is on the disk before any of it runs, so a crash can't hide a check.
   @pool.watch_during(() => store.save()) catch e {
-    for launch in take round { store.withdraw(take launch.attempt) }
+    for active in take round { store.withdraw(take active.turn) }
     return @give_up("{e}")
   }
 
-  @launch_round(edit store, take round)
+  @start_batches(edit store, take round)
   if @rounds_left is some(left) { @rounds_left = left - 1 }
 }
 
 // Starts a round a batch at a time. After a signal the rest is withdrawn, and so gives no event.
-fn Runner.launch_round(edit self, edit store: Store, take round: List<Launch>) {
-  proved require every launch in round { launch.tries == 0 }
+fn Runner.start_batches(edit self, edit store: Store, take round: List<ActiveTurn>) {
+  proved require every active in round { active.tries == 0 }
   claim if old @is_signaled() { Pool.start never called }
   claim before Pool.start(_, _) { last inbox.stop returned :not_asked }
   claim if not @is_signaled() { Store.withdraw never called }
 
   // Each check is started just as it was counted.
   claim before Pool.start(_, batch) {
-    every launch in batch {
-      any counted in old round { identical(launch, counted) }
+    every active in batch {
+      any counted in old round { identical(active, counted) }
     }
   }
 
@@ -153,36 +153,36 @@ fn Runner.launch_round(edit self, edit store: Store, take round: List<Launch>) {
     if @is_signaled() { break }
 
     rest = round.split_off(min(round.size, pool.batch_size))
-    for launch in round {
-      @open_windows.add(store.ledger.window_of(launch.attempt.started))
-      @pager.expect_end_of(@plan, launch.attempt)
+    for active in round {
+      @open_windows.add(store.ledger.window_of(active.turn.started))
+      @pager.expect_end_of(@plan, active.turn)
     }
 
     @pool.start(replace(edit round, take rest))
   }
 
-  for launch in take round { store.withdraw(take launch.attempt) }
+  for active in take round { store.withdraw(take active.turn) }
 }
 
-// Whether a round has the jobs at these positions, each with an attempt for its own group.
-spec fn is_round(round: [Launch], jobs: [Job], due: [Int], started: Moment) -> Bool {
-  round.size == due.size and every i, launch in round {
-    launch.tries == 0
-      and launch.attempt.started == started
+// Whether a round has the jobs at these positions, each with a turn for its own group.
+spec fn is_round(round: [ActiveTurn], jobs: [Job], due: [Int], started: Moment) -> Bool {
+  round.size == due.size and every i, active in round {
+    active.tries == 0
+      and active.turn.started == started
       and jobs.get(due[i])
-        == Job { group: launch.attempt.group, name: launch.name, check: launch.check }
+        == Job { group: active.turn.group, name: active.name, check: active.check }
   }
 }
 
-fn count_round(edit store: Store, jobs: [Job], due: [Int], started: Moment) -> List<Launch> {
+fn count_round(edit store: Store, jobs: [Job], due: [Int], started: Moment) -> List<ActiveTurn> {
   claim is_round(result, jobs, due, started)
   claim Store.begin.calls.size == due.size
 
-  var round = List<Launch>()
+  var round = List<ActiveTurn>()
   for position in due {
     job = jobs[position]
-    round.push(Launch {
-      attempt: store.begin(job.group, started),
+    round.push(ActiveTurn {
+      turn: store.begin(job.group, started),
       name: job.name,
       check: job.check,
     })
@@ -237,11 +237,11 @@ fn Runner.record_exits(edit self, edit store: Store) {
 
 fn log_try(ended: Ended) {
   var about: List<(LogLine, LogLine)> = [
-    ("group", "{ended.launch.attempt.group}"),
-    ("check", "{ended.launch.name}"),
-    ("started", "{ended.launch.attempt.started}"),
+    ("group", "{ended.active.turn.group}"),
+    ("check", "{ended.active.name}"),
+    ("started", "{ended.active.turn.started}"),
   ]
-  if ended.launch.check.retries > 0 { about.push(("try", "{ended.launch.tries}")) }
+  if ended.active.check.retries > 0 { about.push(("try", "{ended.active.tries}")) }
   log_if_bad("check", ended.result, about)
 }
 
@@ -250,12 +250,12 @@ fn record(edit store: Store, take ended: Ended) {
   claim ledger.adds_event(
     old store.ledger,
     store.ledger,
-    old ended.launch.attempt.group,
-    old ended.launch.attempt.started,
+    old ended.active.turn.group,
+    old ended.active.turn.started,
     pool.outcome_of(old ended.result.status),
   )
 
-  store.finish(take ended.launch.attempt, pool.outcome_of(ended.result.status))
+  store.finish(take ended.active.turn, pool.outcome_of(ended.result.status))
 }
 
 fn record_delivery(edit store: Store, name: AlertName, exit: exec.RunResult) {

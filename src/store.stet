@@ -5,7 +5,7 @@ import logging
 import ./data_folder {
   Problem, SavedWindow, read_notices, read_window, windows_from, write_notices, write_window,
 }
-import ./ledger { Attempt, Ledger, Outcome, WindowLength, has_running }
+import ./ledger { Turn, Ledger, Outcome, WindowLength, has_running }
 import ./notices { Notice, Notices }
 import ./plan { AlertName }
 import ./presence { Presence }
@@ -128,7 +128,7 @@ pub fn Store.unload_before(edit self, from: Moment) {
   if not @unsaved.any(window => window < from) { @ledger.forget_before(from) }
 }
 
-pub fn Store.begin(edit self, group: Str, started: Moment) -> Attempt {
+pub fn Store.begin(edit self, group: Str, started: Moment) -> Turn {
   // Saving a window that wasn't loaded would erase what its file has.
   require @ledger.loaded_from <= @ledger.window_of(started)
   claim result.group == group and result.started == started
@@ -138,18 +138,18 @@ pub fn Store.begin(edit self, group: Str, started: Moment) -> Attempt {
   @ledger.begin(group, started)
 }
 
-pub fn Store.finish(edit self, take attempt: Attempt, outcome: Outcome) {
-  claim ledger.adds_event(old @ledger, @ledger, old attempt.group, old attempt.started, outcome)
+pub fn Store.finish(edit self, take turn: Turn, outcome: Outcome) {
+  claim ledger.adds_event(old @ledger, @ledger, old turn.group, old turn.started, outcome)
 
-  @unsaved.add(@ledger.window_of(attempt.started))
-  @ledger.finish(take attempt, outcome)
+  @unsaved.add(@ledger.window_of(turn.started))
+  @ledger.finish(take turn, outcome)
 }
 
-pub fn Store.withdraw(edit self, take attempt: Attempt) {
-  claim ledger.changes_running(old @ledger, @ledger, old attempt.group, old attempt.started, -1)
+pub fn Store.withdraw(edit self, take turn: Turn) {
+  claim ledger.changes_running(old @ledger, @ledger, old turn.group, old turn.started, -1)
 
-  @unsaved.add(@ledger.window_of(attempt.started))
-  @ledger.withdraw(take attempt)
+  @unsaved.add(@ledger.window_of(turn.started))
+  @ledger.withdraw(take turn)
 }
 
 pub fn Store.add_notice(edit self, name: AlertName, notice: Notice) {

@@ -50,11 +50,11 @@ test "checks that a dead runner left are abandoned, just once" {
 
 test "a live runner's checks are read as running, and a second runner is turned away" {
   var store = open_store()
-  attempt = store.begin("login", at(0))
+  turn = store.begin("login", at(0))
   store.record(0, :good)
   store.save() catch _ { panic("the disk works") }
   while_running = saved_tally(0) catch _ { panic("the disk works") }
-  store.finish(take attempt, :good)
+  store.finish(take turn, :good)
   expect while_running == Tally { good: 1, running: 1 }
   expect open_store() fails Problem.in_use
   store.save()

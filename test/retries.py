@@ -51,7 +51,7 @@ runner.terminate()
 expect_events(runner, 0, CHECKS)
 assert tries("waiting") == [1] * CHECKS and count_in("log", "warn: check") == CHECKS
 
-# Nor does it wait for all that are due to be launched. The first retry sends this one, and the
+# Nor does it wait for all that are due to be started. The first retry sends this one, and the
 # others that see that it has been sent leave a mark.
 late = "if test -e sent; then echo >> late; elif mkdir first; then kill $(cat pid); touch sent; fi"
 runner = start("due", lambda n: f"if test $(wc -l < $0) = 2; then {late}; fi; false", retries=5, retry_after="2s")

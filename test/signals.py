@@ -19,7 +19,7 @@ def stop_early(folder, signals):
     try:
         wait_until(lambda: os.path.exists(f"{folder}/starts"), runner, pause=0.001)
 
-        # While the runner is suspended, what it has launched can be counted exactly.
+        # While the runner is suspended, what it has started can be counted exactly.
         runner.send_signal(signal.SIGSTOP)
         time.sleep(2)
         before = os.path.getsize(f"{folder}/starts")

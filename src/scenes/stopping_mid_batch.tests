@@ -81,7 +81,7 @@ fn expect_an_event_for_each_start() {
   expect rows.all(row => events_in(row) == 1)
 }
 
-test "whatever is being launched, a signal starts no further batch of checks, and each that started is one event" {
+test "whatever is being started, a signal starts no further batch of checks, and each that started is one event" {
   run_as_written()
   with_outage(() => {
     runner = start_command("run plan --data data")
@@ -96,7 +96,7 @@ test "whatever is being launched, a signal starts no further batch of checks, an
   })
 }
 
-test "whatever is being launched, a second Ctrl-C starts no further batch at all, and is prompt" {
+test "whatever is being started, a second Ctrl-C starts no further batch at all, and is prompt" {
   run_as_written()
   with_outage(() => {
     runner = start_command("run plan --data data")

@@ -17,7 +17,7 @@ table Team | objective: Int | period_minutes: Int | burn_minutes: Int {
 data Try { program: Text, start: Int, takes: Int, code: Int }
 
 // One turn of a check. `tries` has those that would start if the runner were never stopped.
-data Run { team: Team, start: Int, tries: List<Try>, timeout: Int }
+data Turn { team: Team, start: Int, tries: List<Try>, timeout: Int }
 
 table Stop {
   term
@@ -28,8 +28,8 @@ table Stop {
 
 // Gives each team the same names for its checks, and each try a result and a length of its own.
 // Timeouts and stops fall between whole seconds, so that none ties with an exit or a retry.
-fn draw_plan(edit rng: Rng, stop_at: Int) -> (Plan, List<Run>) {
-  var groups = List<Group>(), runs = List<Run>()
+fn draw_plan(edit rng: Rng, stop_at: Int) -> (Plan, List<Turn>) {
+  var groups = List<Group>(), turns = List<Turn>()
   for team in Team.all {
     var checks = List<Check>()
     for name in 0..=rng.below(3) {
@@ -48,9 +48,9 @@ fn draw_plan(edit rng: Rng, stop_at: Int) -> (Plan, List<Run>) {
       })
 
       var all_tries = List<Try>()
-      for turn in 0..=stop_at / interval {
-        tries = draw_tries(edit rng, program, turn * interval, timeout, retries, pause, all_tries)
-        runs.push(Run { team, start: turn * interval, tries, timeout })
+      for n in 0..=stop_at / interval {
+        tries = draw_tries(edit rng, program, n * interval, timeout, retries, pause, all_tries)
+        turns.push(Turn { team, start: n * interval, tries, timeout })
         all_tries.extend(tries)
       }
     }
@@ -64,7 +64,7 @@ fn draw_plan(edit rng: Rng, stop_at: Int) -> (Plan, List<Run>) {
     })
   }
 
-  (Plan { groups }, runs)
+  (Plan { groups }, turns)
 }
 
 // Scripts are handed out in order, so no retry starts together with one of the check's `others`.
@@ -88,9 +88,9 @@ fn draw_tries(
   }
 }
 
-fn Run.tries_before(self, stop_at: Int) -> Int { @tries.count(drawn => drawn.start < stop_at) }
+fn Turn.tries_before(self, stop_at: Int) -> Int { @tries.count(drawn => drawn.start < stop_at) }
 
-fn Run.outcome(self, stop: Stop, stop_at: Int) -> Str {
+fn Turn.outcome(self, stop: Stop, stop_at: Int) -> Str {
   last = @tries[@tries_before(stop_at) - 1]
   if stop is not :term and last.start + min(last.takes, @timeout) > stop_at { return "abandoned" }
   if stop is :kill | :power_cut and @tries_before(stop_at) < @tries.size { return "abandoned" }
@@ -98,22 +98,22 @@ fn Run.outcome(self, stop: Stop, stop_at: Int) -> Str {
 }
 
 // The file of the window that begins at this minute. It takes no account of when a check ended.
-fn expected_file(runs: [Run], minute: Int, stop: Stop, stop_at: Int) -> List<Text> {
+fn expected_file(turns: [Turn], minute: Int, stop: Stop, stop_at: Int) -> List<Text> {
   Team.all.filter_map(team => {
-    here = runs.filter(run => run.team == team and run.start / 60_000 == minute)
+    here = turns.filter(turn => turn.team == team and turn.start / 60_000 == minute)
     if here.is_empty() { return none }
     counts = ["good", "failed", "timed_out", "abandoned"].map(
-      kind => "\"{kind}\":{here.count(run => run.outcome(stop, stop_at) == kind)}"
+      kind => "\"{kind}\":{here.count(turn => turn.outcome(stop, stop_at) == kind)}"
     )
     "\"{team.name}\":\{\"running\":0,{counts.join(",")}}"
   })
 }
 
 // A team's row of the report, at some time during this minute.
-fn expected_budget(runs: [Run], team: Team, minute: Int, stop: Stop, stop_at: Int) -> Text {
-  (good, bad) = events_since(runs, team, minute - team.period_minutes, stop, stop_at)
+fn expected_budget(turns: [Turn], team: Team, minute: Int, stop: Stop, stop_at: Int) -> Text {
+  (good, bad) = events_since(turns, team, minute - team.period_minutes, stop, stop_at)
   allowance = (good + bad) * (100 - team.objective) / 100
-  (lately_good, lately_bad) = events_since(runs, team, minute - team.burn_minutes, stop, stop_at)
+  (lately_good, lately_bad) = events_since(turns, team, minute - team.burn_minutes, stop, stop_at)
   burn = if lately_good + lately_bad == 0 {
     "-"
   } else {
@@ -124,9 +124,9 @@ fn expected_budget(runs: [Run], team: Team, minute: Int, stop: Stop, stop_at: In
   "{team.name} {team.objective}% {good} {bad} 0 {allowance} {allowance - bad} {burn}"
 }
 
-fn events_since(runs: [Run], team: Team, minute: Int, stop: Stop, stop_at: Int) -> (Int, Int) {
-  recent = runs.filter(run => run.team == team and run.start >= minute * 60_000)
-  good = recent.count(run => run.outcome(stop, stop_at) == "good")
+fn events_since(turns: [Turn], team: Team, minute: Int, stop: Stop, stop_at: Int) -> (Int, Int) {
+  recent = turns.filter(turn => turn.team == team and turn.start >= minute * 60_000)
+  good = recent.count(turn => turn.outcome(stop, stop_at) == "good")
   (good, recent.size - good)
 }
 
@@ -136,9 +136,9 @@ test "however the exits interleave and the run stops, each window has the checks
 ) {
   var rng = random.new(seed)
   stop_at = rng.below(200) * 1000 + 300
-  (plan, runs) = draw_plan(edit rng, stop_at)
+  (plan, turns) = draw_plan(edit rng, stop_at)
   with_plan(plan, () => {
-    tries = runs.flat_map(run => run.tries.filter(drawn => drawn.start < stop_at))
+    tries = turns.flat_map(turn => turn.tries.filter(drawn => drawn.start < stop_at))
     for drawn in tries.sorted_by(drawn => drawn.start) {
       play(drawn.program, [drawn.code], drawn.takes * 1ms)
     }
@@ -157,13 +157,13 @@ test "however the exits interleave and the run stops, each window has the checks
     }
 
     wait(290s - stop_at * 1ms)
-    expect Exec.calls.size == runs.sum(run => run.tries_before(stop_at))
-    expect rows_of("report") == Team.all.map(team => expected_budget(runs, team, 4, stop, stop_at))
+    expect Exec.calls.size == turns.sum(turn => turn.tries_before(stop_at))
+    expect rows_of("report") == Team.all.map(team => expected_budget(turns, team, 4, stop, stop_at))
 
     // The next run records what a crash left running. Its own round is in a window of its own.
     expect run_command("run plan --data data --rounds 1").exit_code == 0
     for minute in 0..4 {
-      tallies = expected_file(runs, minute, stop, stop_at)
+      tallies = expected_file(turns, minute, stop, stop_at)
       file = read_file("data/2027-03-01T09:0{minute}:00Z.json") else ""
       expect file.count("running") == tallies.size and tallies.all(tally => file.contains(tally))
     }
