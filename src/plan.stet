@@ -45,15 +45,15 @@ fn Check.fits_in(self, span: Span) -> Bool {
   @interval.duration.micros() + @longest_micros() < span.duration.micros()
 }
 
-// How many more of a check's turns can start while one is under way.
-fn Check.overlaps(self, rounds: Int?) -> i128 {
+// How many of a check's turns can be under way together.
+fn Check.turns_together(self, rounds: Int?) -> i128 {
   // No later turn starts before the first is sure to have ended, unless the rounds have run out.
-  claim (result + 1) * @interval.duration.micros() > @longest_micros() or rounds == result + 1
-  claim result * @interval.duration.micros() <= @longest_micros()
-  claim if rounds is some(count) { result < count }
+  claim result * @interval.duration.micros() > @longest_micros() or rounds == result
+  claim (result - 1) * @interval.duration.micros() <= @longest_micros()
+  claim if rounds is some(count) { result <= count }
 
-  most = @longest_micros() / @interval.duration.micros()
-  if rounds is some(count) { min(most, i128(count) - 1) } else { most }
+  most = 1 + @longest_micros() / @interval.duration.micros()
+  if rounds is some(count) { min(most, i128(count)) } else { most }
 }
 
 pub type Threshold = Rate where it > 0, "must be above 0"
@@ -114,9 +114,9 @@ pub fn Plan.check_names(self) -> List<CheckName> {
     .flat_map(group => group.value.checks.map((check, _) => CheckName { group: group.key, check }))
 }
 
-// How many turns can be under way together, beyond one of each check.
-pub fn Plan.overlaps(self, rounds: Int?) -> i128 {
-  @groups.values().sum(group => group.checks.values().sum(check => check.overlaps(rounds)))
+// How many turns can be under way together, over all of the checks.
+pub fn Plan.turns_together(self, rounds: Int?) -> i128 {
+  @groups.values().sum(group => group.checks.values().sum(check => check.turns_together(rounds)))
 }
 
 // The alerts that have a `notify`.

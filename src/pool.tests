@@ -28,7 +28,7 @@ fn run_round(
   var ledger = Ledger.new(1m, Moment.epoch())
   owners =
     List.filled_by(programs.size, n => Owner.check(CheckName { group: "site", check: "{n}" }))
-  var pool = Pool.new(Room.new(Set.of(owners), 0, 1024))
+  var pool = Pool.new(Room.new(Set.of(owners), owners.size, 1024))
   var round = List<ActiveTurn>()
   var outcomes = List<(Text, Outcome)>()
   for n, program in programs {
@@ -126,7 +126,7 @@ test "the retries of several batches run all at once" {
 fn send_each(programs: [Text], meanwhile: fn(edit Pool)) -> List<(Text, Outcome)> {
   names = programs.map(program => AlertName { group: "site", alert: program })
   owners = Set.of(names.map(name => Owner.notify(name)))
-  var pool = Pool.new(Room.new(owners, 0, 64 + 4 * programs.size))
+  var pool = Pool.new(Room.new(owners, owners.size, 64 + 4 * programs.size))
   pool.send(names.map(name => {
     variables = [exec.Variable { name: "WHO", value: name.alert }]
     (name, Command { words: [name.alert], timeout: 5s, variables })

@@ -1,7 +1,7 @@
 // Shares out the runner's open files as places, one for each running command. Each check and each
 // `notify` owns a place, so those that hang and pile up can only use the spare ones, and never keep
-// another from starting. There have to be spare places for the `overlaps`, which are the further
-// turns that the plan lets be under way at the same time.
+// another from starting. There have to be places for all the turns that the plan lets be under way
+// together.
 import ./plan { AlertName, CheckName, Plan }
 
 pub type Owner = check(CheckName) | notify(AlertName)
@@ -12,15 +12,15 @@ const files_per_run = 4
 // These are kept for saves, the log, and the commands that are being started.
 const own_files = 64
 
-fn files_needed(runs: i128) -> i128 { own_files + runs * files_per_run }
+fn files_needed(places: i128) -> i128 { own_files + places * files_per_run }
 
-pub data TooFewFiles { owners: Size, overlaps: i128, limit: Int }
+pub data TooFewFiles { owners: Size, places: i128, limit: Int }
 
 pub TooFewFiles is Shown {
   fn text(self) -> LogLine {
     // To the operator, a `notify` counts as one more check.
-    files = files_needed(@owners + @overlaps)
-    reason: LogLine = if @overlaps > 0 { " as their turns can overlap" } else { "" }
+    files = files_needed(@places)
+    reason: LogLine = if @places > @owners { " as their turns can overlap" } else { "" }
     "{@owners} checks need {files} open files{reason}, but the limit is {@limit} (ulimit -Hn)"
   }
 }
@@ -39,23 +39,24 @@ pub type Room {
 pub fn Room.for_plan(plan: Plan, rounds: Int?, limit: Int) -> Room {
   checks = plan.check_names().map(name => Owner.check(name))
   notifies = plan.notifying_alerts().map(name => Owner.notify(name))
-  Room.new(Set.of(checks + notifies), plan.overlaps(rounds), limit)
+  Room.new(Set.of(checks + notifies), plan.turns_together(rounds) + notifies.size, limit)
 }
 
-pub fn Room.new(owners: Set<Owner>, overlaps: i128, limit: Int) -> Room {
-  require overlaps >= 0
-  claim fails == (limit < 64 + 4 * (owners.size + overlaps))
+// Fails unless the limit has this many places, counting those that have an owner.
+pub fn Room.new(owners: Set<Owner>, places: i128, limit: Int) -> Room {
+  require places >= owners.size
+  claim fails == (limit < 64 + 4 * places)
   claim if succeeds {
-    result.runs.size == owners.size and result.spare >= overlaps and result.limit == limit
+    result.runs.size == owners.size
+      and owners.size + result.spare >= places
+      and result.limit == limit
   }
 
   claim if succeeds {
     every owner in owners { result.runs.get(owner) == 0 }
   }
 
-  if limit < files_needed(owners.size + overlaps) {
-    fail TooFewFiles { owners: owners.size, overlaps, limit }
-  }
+  if limit < files_needed(places) { fail TooFewFiles { owners: owners.size, places, limit } }
 
   var runs = Map<Owner, Size>()
   for owner in owners {
