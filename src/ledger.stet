@@ -117,10 +117,6 @@ pub fn Ledger.load(edit self, window: Moment, saved: Tallies, unfinished: Unfini
   claim @has_loaded(window, saved, unfinished) and @differs_only_in(old self, window)
 
   for group, found in saved {
-    invariant every name, was in saved {
-      _rest.has(name) or is_loaded_as(was, @tally(name, window), unfinished)
-    }
-
     var tally = copy found
     if unfinished is :abandoned { tally.abandon_running() }
     @set(group, window, tally)

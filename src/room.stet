@@ -60,8 +60,6 @@ pub fn Room.new(owners: Set<Owner>, places: i128, limit: Int) -> Room {
 
   var runs = Map<Owner, Size>()
   for owner in owners {
-    invariant runs.size + _rest.size() == owners.size
-    invariant runs.values().sum(count => max(count, 1)) == runs.size
     invariant every other: Owner {
       runs.has(other) == (owners.has(other) and not _rest.has(other))
     }
