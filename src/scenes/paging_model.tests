@@ -29,7 +29,7 @@ data Model {
 }
 
 // The good and bad events of the rounds, which are 10 s apart, since this many whole minutes ago.
-fn events_in(bad_counts: [Int], minutes: Int) -> (Int, Int) {
+fn recent_events(bad_counts: [Int], minutes: Int) -> (Int, Int) {
   recent = bad_counts[max(((bad_counts.size - 1) / 6 - minutes) * 6, 0)..]
   (recent.size * 2 - recent.sum(), recent.sum())
 }
@@ -46,8 +46,8 @@ fn Model.pass_time(edit self, now: Int) {
 // Returns true if this judging runs `notify`.
 fn Model.judge(edit self, bad_counts: [Int], now: Int, answer: Answer) -> Bool {
   @pass_time(now)
-  long = events_in(bad_counts, @long)
-  short = events_in(bad_counts, @short)
+  long = recent_events(bad_counts, @long)
+  short = recent_events(bad_counts, @short)
   is_firing = [long, short].all(((good, bad)) => bad * 200 > @threshold * (good + bad))
   if @is_delivered and is_firing != @last.contains("firing") {
     kind = if is_firing { "firing" } else { "resolved" }
