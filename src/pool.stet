@@ -231,7 +231,7 @@ pub fn Pool.retry_later(edit self, take ended: Ended) {
   @waiting.push(Waiting { ended: take ended, until })
 }
 
-pub fn Pool.has_waiting(self) -> Bool { not @waiting.is_empty() }
+pub spec fn Pool.has_waiting(self) -> Bool { not @waiting.is_empty() }
 
 // This is `forever` if no check is waiting.
 pub fn Pool.time_to_retry(self) -> Duration {
